@@ -1,0 +1,34 @@
+// What the supervisor needs from the hardware: a windowed watchdog timer, the cause of the last
+// reset, and three words of memory that survive resets. chip.stet has a simulated board.
+
+pub module
+
+pub type Ticks = u32
+
+// When the timer may be fed, in ticks since the last feed or since the machine started. Both ends
+// are included.
+pub data Window { opens: Ticks, closes: Ticks } where opens <= closes
+
+pub fn Window.has(self, elapsed: Ticks) -> Bool { @opens <= elapsed <= @closes }
+
+// A reset that the watchdog didn't cause, such as a power cut, is :power_on.
+pub type ResetCause = power_on | too_early | too_late
+
+pub const retained_words = 3
+
+pub type Address = Int where 0 <= it < retained_words
+
+pub port Board {
+  // The timer runs from the moment that the machine starts, and firmware can't change its window.
+  feed_window() readonly -> Window
+  elapsed_ticks() readonly -> Ticks
+  feed()
+
+  // A watchdog reset is reported until it's cleared, even if the power is cut first.
+  reset_cause() readonly -> ResetCause
+  clear_reset_cause()
+
+  // The memory is all zeros when it's new. A reset must not split one store.
+  load(address: Address) readonly -> u64
+  store(address: Address, word: u64)
+}
