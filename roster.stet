@@ -1,0 +1,87 @@
+// The tasks that a supervisor watches, and sets of them.
+
+pub module
+
+must not panic
+
+// The retained record has one bit for each task, in a field of this width.
+pub const max_tasks = 16
+
+// Use a Task only with the roster that it came from.
+pub type Task { pub readonly index: Int } where 0 <= index < max_tasks
+
+pub Task is Equal
+
+// Bit n stands for the task whose index is n.
+pub data TaskSet { bits: u16 = 0 }
+
+pub fn TaskSet.has(self, task: Task) -> Bool { @bits & task.bit() != 0 }
+
+pub fn TaskSet.is_empty(self) -> Bool { @bits == 0 }
+
+pub fn TaskSet.add(edit self, task: Task) {
+  claim every other: Task { @has(other) == (other == task or (old self).has(other)) }
+
+  @bits |= task.bit()
+}
+
+pub fn TaskSet.remove(edit self, task: Task) {
+  claim every other: Task { @has(other) == (other != task and (old self).has(other)) }
+
+  @bits &= ~task.bit()
+}
+
+fn Task.bit(self) -> u16 { u16(1) << @index }
+
+// Only essential tasks run in safe mode.
+pub type Role = essential | optional
+
+pub type RosterError = too_many_tasks | duplicate_name
+
+RosterError is Shown {
+  fn text(self) -> Text {
+    match self {
+      :too_many_tasks => "a roster holds at most {max_tasks} tasks"
+      :duplicate_name => "two tasks have the same name"
+    }
+  }
+}
+
+// The record knows a task only by its position, so register the same tasks in the same order at
+// every boot, whatever the mode.
+pub type Roster {
+  names: List<Text> = [],
+  pub readonly everyone: TaskSet = TaskSet {},
+  pub readonly essential: TaskSet = TaskSet {},
+} where names.size <= max_tasks
+
+pub fn Roster.new() -> Roster { Roster {} }
+
+pub fn Roster.register(edit self, name: Str, role: Role) -> Task fails RosterError {
+  claim if succeeds {
+    @everyone.has(result) and (role == :optional or @essential.has(result))
+  }
+
+  claim every task: Task {
+    if (old @everyone).has(task) { @everyone.has(task) }
+  }
+
+  if @names.size == max_tasks { fail :too_many_tasks }
+  if @names.any(taken => taken == name) { fail :duplicate_name }
+
+  task = Task { index: @names.size }
+  @names.push(name)
+  @everyone.add(task)
+  if role == :essential { @essential.add(task) }
+  task
+}
+
+// Returns the tasks' names, in the order that they were registered.
+pub fn Roster.names_of(self, tasks: TaskSet) -> List<Text> {
+  var found = List<Text>()
+  for index, name in @names {
+    if tasks.has(Task { index }) { found.push(name) }
+  }
+
+  found
+}
