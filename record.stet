@@ -1,0 +1,91 @@
+// The record that survives resets. It has three 64-bit words:
+//
+//     0  suspects  the Blame that a reset would bring, if it came now
+//     1  blame     the Blame for the latest failure
+//     2  history   the counts of failures
+//
+// Each word has 32 bits of data in its low half, and their CRC-32C in its high half. So an update
+// is a single store, and a reset can't come between the data and its checksum.
+
+must not panic
+
+import crc
+import ./board { Address, Board, retained_words }
+import ./roster { TaskSet }
+
+const suspects_address = 0
+const blame_address = 1
+const history_address = 2
+
+pub data Blame {
+  // The tasks that hadn't checked in, and those that were running.
+  missing: TaskSet = TaskSet {},
+  // The tasks that were in the middle of their work. These are the likeliest culprits, since the
+  // others may only have been kept waiting.
+  running: TaskSet = TaskSet {},
+}
+
+pub const max_failures = (1 << 27) - 1
+
+pub type FailureCount = Int where 0 <= it <= max_failures
+
+pub data History { failures: FailureCount = 0 }
+
+pub data Record {
+  suspects: Blame = Blame {},
+  blame: Blame = Blame {},
+  history: History = History {},
+}
+
+pub type Found = blank | intact(Record) | damaged
+
+pub fn load() -> Found {
+  decode([Board.load(suspects_address), Board.load(blame_address), Board.load(history_address)])
+}
+
+pub fn save_suspects(suspects: Blame) { save(suspects_address, suspects.pack()) }
+pub fn save_blame(blame: Blame) { save(blame_address, blame.pack()) }
+pub fn save_history(history: History) { save(history_address, history.pack()) }
+
+fn save(address: Address, payload: u32) { Board.store(address, seal(address, payload)) }
+
+// One bad word condemns the whole record.
+pub fn decode(words: [u64; retained_words]) -> Found {
+  if words.all(word => word == 0) { return :blank }
+
+  suspects = unseal(suspects_address, words[suspects_address]) else return :damaged
+  blame = unseal(blame_address, words[blame_address]) else return :damaged
+  history = unseal(history_address, words[history_address]) else return :damaged
+  :intact(Record {
+    suspects: Blame.unpack(suspects),
+    blame: Blame.unpack(blame),
+    history: History.unpack(history),
+  })
+}
+
+fn seal(address: Address, payload: u32) -> u64 {
+  (u64(checksum(address, payload)) << 32) | u64(payload)
+}
+
+fn unseal(address: Address, word: u64) -> u32? {
+  payload = u32.wrap(word)
+  if word == seal(address, payload) { payload } else { none }
+}
+
+// The address seeds the checksum, so a word that's stored in the wrong place doesn't pass.
+fn checksum(address: Address, payload: u32) -> u32 {
+  crc.crc32c(u32(address + 1), payload.le_bytes())
+}
+
+fn Blame.pack(self) -> u32 { (u32(@running.bits) << 16) | u32(@missing.bits) }
+
+fn Blame.unpack(payload: u32) -> Blame {
+  Blame {
+    missing: TaskSet { bits: u16.wrap(payload) },
+    running: TaskSet { bits: u16(payload >> 16) },
+  }
+}
+
+fn History.pack(self) -> u32 { u32(@failures) }
+
+fn History.unpack(payload: u32) -> History { History { failures: Int(payload & max_failures) } }
