@@ -29,7 +29,11 @@ pub const max_failures = (1 << 27) - 1
 
 pub type FailureCount = Int where 0 <= it <= max_failures
 
-pub data History { failures: FailureCount = 0 }
+pub data History {
+  failures: FailureCount = 0,
+  // True from when a boot counts a reset until it has cleared the reset's cause.
+  is_counted: Bool = false,
+}
 
 pub data Record {
   suspects: Blame = Blame {},
@@ -86,6 +90,9 @@ fn Blame.unpack(payload: u32) -> Blame {
   }
 }
 
-fn History.pack(self) -> u32 { u32(@failures) }
+// Bit 31 is is_counted, and the low 27 bits are the failures.
+fn History.pack(self) -> u32 { (u32(Int(@is_counted)) << 31) | u32(@failures) }
 
-fn History.unpack(payload: u32) -> History { History { failures: Int(payload & max_failures) } }
+fn History.unpack(payload: u32) -> History {
+  History { failures: Int(payload & max_failures), is_counted: payload >> 31 == 1 }
+}
