@@ -29,8 +29,12 @@ pub const max_failures = (1 << 27) - 1
 
 pub type FailureCount = Int where 0 <= it <= max_failures
 
+pub type Strikes = Int where 0 <= it <= 15
+
 pub data History {
   failures: FailureCount = 0,
+  // The recent failures, which decide the mode. Healthy running forgives them.
+  strikes: Strikes = 0,
   // True from when a boot counts a reset until it has cleared the reset's cause.
   is_counted: Bool = false,
 }
@@ -90,9 +94,15 @@ fn Blame.unpack(payload: u32) -> Blame {
   }
 }
 
-// Bit 31 is is_counted, and the low 27 bits are the failures.
-fn History.pack(self) -> u32 { (u32(Int(@is_counted)) << 31) | u32(@failures) }
+// Bit 31 is is_counted, bits 27 to 30 are the strikes, and the low 27 bits are the failures.
+fn History.pack(self) -> u32 {
+  (u32(Int(@is_counted)) << 31) | (u32(@strikes) << 27) | u32(@failures)
+}
 
 fn History.unpack(payload: u32) -> History {
-  History { failures: Int(payload & max_failures), is_counted: payload >> 31 == 1 }
+  History {
+    failures: Int(payload & max_failures),
+    strikes: Int((payload >> 27) & 15),
+    is_counted: payload >> 31 == 1,
+  }
 }

@@ -6,17 +6,21 @@ pub module
 
 must not panic
 
-import ./board { Board, ResetCause }
+import ./board { Board, ResetCause, Ticks }
 import ./record { History }
 import ./recovery
 import ./roster { Roster, Task, TaskSet }
 
 pub type FailureCount = record.FailureCount
+pub type Strikes = record.Strikes
+pub type Mode = recovery.Mode
+pub type Policy = recovery.Policy
 
 pub type Blame = record.Blame
 
 pub unique type Supervisor {
   pub readonly roster: Roster,
+  pub readonly policy: Policy,
   // Why the machine last started.
   pub readonly cause: ResetCause,
   // Whether this boot threw a damaged record away, and started the counts again.
@@ -25,6 +29,10 @@ pub unique type Supervisor {
   pub readonly blame: Blame,
   // How many watchdog resets there have been.
   pub readonly failures: FailureCount,
+  // How many of those haven't been forgiven.
+  pub readonly strikes: Strikes,
+  // Progress toward the healthy stretch that forgives them.
+  healthy_ticks: Ticks = 0,
   // The tasks that haven't checked in during this round.
   pub readonly waiting: TaskSet,
   // The tasks that have begun some work, and haven't checked in since.
@@ -40,21 +48,24 @@ NoEssentialTask is Shown {
 
 // Call this once each time that the machine starts. It reads the record, and if the watchdog reset
 // the machine, it counts the failure and settles the blame.
-pub fn Supervisor.boot(take roster: Roster) -> Supervisor fails NoEssentialTask uses Board {
+pub fn Supervisor.boot(take roster: Roster, policy: Policy = Policy {}) -> Supervisor
+    fails NoEssentialTask uses Board {
   claim fails == (old roster).essential.is_empty()
-  claim if succeeds { result.waiting == result.roster.everyone }
+  claim if succeeds { result.waiting == result.active() }
 
   if roster.essential.is_empty() { fail NoEssentialTask {} }
   cause = Board.reset_cause()
   found = record.load()
-  outcome = recovery.recover(found, cause, roster.everyone)
-  waiting = roster.everyone
+  outcome = recovery.recover(found, cause, roster.everyone, policy)
+  waiting = active_in(recovery.mode_after(outcome.history.strikes, policy), roster)
   supervisor = Supervisor {
     roster,
+    policy,
     cause,
     found_damage: outcome.found_damage,
     blame: outcome.blame,
     failures: outcome.history.failures,
+    strikes: outcome.history.strikes,
     waiting,
   }
 
@@ -68,11 +79,29 @@ pub fn Supervisor.boot(take roster: Roster) -> Supervisor fails NoEssentialTask 
   supervisor
 }
 
+pub fn Supervisor.mode(self) -> Mode { recovery.mode_after(@strikes, @policy) }
+
+// The tasks that run in the current mode. Only these have to check in.
+pub fn Supervisor.active(self) -> TaskSet { active_in(@mode(), @roster) }
+
+fn active_in(mode: Mode, roster: Roster) -> TaskSet {
+  match mode {
+    :normal => roster.everyone
+    :safe => roster.essential
+  }
+}
+
 // Call this before each piece of a task's work, and `check_in` after it. A task that hangs in
-// between is then named even if it had already checked in during this round.
-pub fn Supervisor.begin(edit self, task: Task) uses Board {
+// between is then named even if it had already checked in during this round. It returns false if
+// the task must skip its work, as an optional one must in safe mode.
+pub fn Supervisor.begin(edit self, task: Task) -> Bool uses Board {
+  claim result
+    == if @mode() == :safe { @roster.essential.has(task) } else { @roster.everyone.has(task) }
+
+  if not @active().has(task) { return false }
   @running.add(task)
   @save_suspects()
+  true
 }
 
 pub fn Supervisor.check_in(edit self, task: Task) uses Board {
@@ -100,15 +129,28 @@ pub fn Supervisor.poll(edit self) uses Board {
 
   // A check-in counts toward one feed only.
   claim Board.feed.calls.size <= 1
-  claim @waiting == if Board.feed called { @roster.everyone } else { old @waiting }
+  claim @waiting == if Board.feed called { @active() } else { old @waiting }
 
   if not @waiting.is_empty() { return }
   elapsed = Board.elapsed_ticks()
   if not Board.feed_window().has(elapsed) { return }
 
   Board.feed()
-  @waiting = @roster.everyone
+  if @strikes > 0 { @count_healthy(elapsed) }
+  @waiting = @active()
   @save_suspects()
+}
+
+fn Supervisor.count_healthy(edit self, ticks: Ticks) {
+  total = Int(@healthy_ticks) + Int(ticks)
+  if total < @policy.healthy_stretch {
+    @healthy_ticks = u32(total)
+    return
+  }
+
+  @healthy_ticks = 0
+  @strikes = recovery.forgive(@strikes, @policy)
+  record.save_history(History { failures: @failures, strikes: @strikes })
 }
 
 // A hang may stop the supervisor too, so it can't wait until the deadline to note who's missing.

@@ -2,6 +2,7 @@ import ./board { Address, Window }
 import ./chip { Chip }
 
 const window = Window { opens: 3, closes: 6 }
+const policy = Policy { strike_limit: 3, healthy_stretch: 30 }
 
 // Firmware with three tasks, on a simulated chip.
 type Rig { chip: Chip, supervisor: Supervisor, heat: Task, turn: Task, show: Task }
@@ -12,7 +13,7 @@ fn Rig.new(take chip: Chip = Chip(window)) -> Rig {
   heat = roster.register("heat", :essential)
   turn = roster.register("turn", :optional)
   show = roster.register("show", :optional)
-  supervisor = with Board = edit chip { Supervisor.boot(roster) }
+  supervisor = with Board = edit chip { Supervisor.boot(roster, policy) }
   Rig { chip, supervisor, heat, turn, show }
 }
 
@@ -31,11 +32,18 @@ fn Rig.run(edit self, ticks: Int, tasks: [Task]) {
 
 // Starts a task's work, which never ends. Nothing else runs, not even the supervisor.
 fn Rig.freeze_in(edit self, task: Task) {
-  with Board = edit @chip { @supervisor.begin(task) }
+  with Board = edit @chip { expect @supervisor.begin(task) }
   while @chip.is_running { @chip.tick() }
 }
 
 fn Rig.reboot(edit self) { self = Rig(@chip) }
+
+fn Rig.fail_times(edit self, times: Int) {
+  for _ in 0..times {
+    @freeze_in(@heat)
+    @reboot()
+  }
+}
 
 fn Rig.missing(self) -> List<Text> { @supervisor.roster.names_of(@supervisor.blame.missing) }
 fn Rig.running(self) -> List<Text> { @supervisor.roster.names_of(@supervisor.blame.running) }
@@ -161,7 +169,7 @@ test "a failure is counted once, wherever the power is cut in the two boots afte
   for writes_left in [each(0..=5), each(0..=5)] {
     rig.chip.restart()
     with Board = edit rig.chip, Board = FailingPower { writes_left } {
-      _ = Supervisor.boot(rig.supervisor.roster)
+      _ = Supervisor.boot(rig.supervisor.roster, policy)
     }
 
     rig.chip.cut_power()
@@ -174,4 +182,68 @@ test "a failure is counted once, wherever the power is cut in the two boots afte
   rig.freeze_in(rig.show)
   rig.reboot()
   expect rig.supervisor.failures == 2
+}
+
+test "the third failure in a row brings safe mode, and a power cut doesn't end it" {
+  var rig = Rig()
+  rig.fail_times(2)
+  expect rig.supervisor.mode() == :normal
+  rig.fail_times(1)
+  expect rig.supervisor.mode() == :safe
+  rig.chip.cut_power()
+  rig.reboot()
+  expect rig.supervisor.mode() == :safe
+}
+
+test "safe mode runs only the essential task, and still watches it" {
+  var rig = Rig()
+  rig.fail_times(3)
+  with Board = edit rig.chip { expect not rig.supervisor.begin(rig.turn) }
+  rig.run(12, [rig.heat])
+  expect rig.chip.is_running
+
+  rig.run(7, [])
+  rig.reboot()
+  expect rig.missing() == ["heat"] and rig.supervisor.failures == 4
+  expect rig.supervisor.mode() == :safe
+}
+
+test "a healthy stretch forgives earlier failures, and a shorter one doesn't" {
+  var rig = Rig()
+  rig.fail_times(2)
+  ticks = each(29, 30)
+  rig.run(ticks, rig.all())
+  rig.fail_times(2)
+  expect rig.supervisor.failures == 4
+  expect rig.supervisor.mode() == if ticks == 30 { :normal } else { :safe }
+}
+
+test "a healthy stretch ends safe mode on probation, however many failures led to it" {
+  var rig = Rig()
+  rig.fail_times(each(3, 20))
+  rig.run(29, [rig.heat])
+  expect rig.supervisor.mode() == :safe
+  rig.run(1, [rig.heat])
+  expect rig.supervisor.mode() == :normal
+
+  rig.run(7, [rig.heat, rig.show])
+  rig.reboot()
+  expect rig.missing() == ["turn"] and rig.supervisor.mode() == :safe
+}
+
+test "a second healthy stretch ends the probation" {
+  var rig = Rig()
+  rig.fail_times(3)
+  rig.run(60, rig.all())
+  rig.fail_times(2)
+  expect rig.supervisor.mode() == :normal
+}
+
+test "a damaged record brings safe mode, even after a plain power cut" {
+  var rig = Rig()
+  rig.chip.cut_power()
+  rig.chip.damage(each(0..3), 1)
+  rig.reboot()
+  expect rig.supervisor.found_damage and rig.supervisor.mode() == :safe
+  expect rig.supervisor.failures == 0 and rig.missing() == []
 }
