@@ -56,6 +56,7 @@ pub type Roster {
   pub readonly everyone: TaskSet = TaskSet {},
   pub readonly essential: TaskSet = TaskSet {},
 } where names.size <= max_tasks
+  claim @essential.bits & ~@everyone.bits == 0
 
 pub fn Roster.new() -> Roster { Roster {} }
 

@@ -38,6 +38,9 @@ pub unique type Supervisor {
   // The tasks that have begun some work, and haven't checked in since.
   pub readonly running: TaskSet = TaskSet {},
 }
+  claim not @roster.essential.is_empty()
+  // It never waits for a task that it doesn't let run.
+  claim @waiting.bits & ~@active().bits == 0
 
 // With no essential task, safe mode would feed the timer while nothing held the temperature.
 pub data NoEssentialTask {}
