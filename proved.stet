@@ -4,23 +4,28 @@
 import cost
 import ./board { Board }
 import ./chip { Chip }
-import ./roster { Task }
-import ./watchdog { Supervisor }
+import ./record { Blame, History, Record }
+import ./roster { Roster, Task }
+import ./watchdog { Policy, Supervisor }
 
 // Firmware is any sequence of these.
 pub type Step = begin(Task) | check_in(Task) | poll | tick
 
-// The cost of a store is the board's, so these are claimed on the simulated one.
-pub fn take_step(edit supervisor: Supervisor, edit chip: Chip, step: Step) {
-  claim never allocates
-  claim cost.steps() <= 40
-
+fn take_step(edit supervisor: Supervisor, edit chip: Chip, step: Step) {
   match step {
     :begin(task) => with Board = edit chip { _ = supervisor.begin(task) }
     :check_in(task) => with Board = edit chip { supervisor.check_in(task) }
     :poll => with Board = edit chip { supervisor.poll() }
     :tick => chip.tick()
   }
+}
+
+// The cost of a store is the board's, so these are claimed on the simulated one.
+pub fn steps_are_cheap(edit supervisor: Supervisor, edit chip: Chip, step: Step) {
+  claim never allocates
+  claim cost.steps() <= 40
+
+  take_step(edit supervisor, edit chip, step)
 }
 
 // Whenever it's polled, the supervisor never feeds too early, and so never resets the chip itself.
@@ -81,4 +86,115 @@ pub fn run_without(edit supervisor: Supervisor, edit chip: Chip, steps: [Step], 
 
     take_step(edit supervisor, edit chip, step)
   }
+}
+
+fn boot(edit chip: Chip, roster: Roster, policy: Policy) -> Supervisor {
+  claim fails == roster.essential.is_empty()
+  claim if succeeds {
+    chip.is_running and chip.cause == :power_on and is_saved(result, chip)
+  }
+
+  chip.restart()
+  with Board = edit chip { Supervisor.boot(roster, policy) }
+}
+
+// The record is up to date.
+spec fn is_saved(supervisor: Supervisor, chip: Chip) -> Bool {
+  record.holds(chip.memory, saved_record(supervisor))
+}
+
+spec fn saved_record(supervisor: Supervisor) -> Record {
+  Record {
+    suspects: Blame {
+      missing: supervisor.waiting.union(supervisor.running),
+      running: supervisor.running,
+    },
+    blame: supervisor.blame,
+    history: History { failures: supervisor.failures, strikes: supervisor.strikes },
+  }
+}
+
+// Takes steps until they run out or the chip resets.
+fn run(edit supervisor: Supervisor, edit chip: Chip, steps: [Step]) {
+  proved require chip.is_running and is_saved(supervisor, chip)
+
+  claim is_saved(supervisor, chip) and supervisor.failures == old supervisor.failures
+  claim chip.is_running or chip.cause == :too_late
+  claim every task: Task {
+    if (old supervisor.running).has(task) and not steps.has(:check_in(task)) {
+      supervisor.running.has(task)
+    }
+  }
+
+  for at, step in steps {
+    invariant chip.is_running and is_saved(supervisor, chip)
+    invariant supervisor.failures == old supervisor.failures
+    invariant every task: Task {
+      if (old supervisor.running).has(task) and not steps[..at].has(:check_in(task)) {
+        supervisor.running.has(task)
+      }
+    }
+
+    take_step(edit supervisor, edit chip, step)
+    if not chip.is_running { return }
+  }
+}
+
+// Boots a chip with anything in its memory, and runs any firmware until the watchdog resets it. The
+// next boot names exactly the tasks that were awaited or at work, and adds one failure and one
+// strike. A boot after that changes none of it.
+pub fn reset_is_counted_once(
+  edit chip: Chip,
+  roster: Roster,
+  policy: Policy,
+  steps: [Step],
+) -> Bool {
+  require not roster.essential.is_empty()
+
+  claim succeeds and result
+
+  var first = boot(edit chip, roster, policy)
+  run(edit first, edit chip, steps)
+  if chip.is_running { return true }
+
+  second = boot(edit chip, roster, policy)
+  chip.cut_power()
+  third = boot(edit chip, roster, policy)
+
+  second.blame.missing == first.waiting.union(first.running)
+    and second.failures == min(first.failures + 1, record.max_failures)
+    and (second.mode() == :safe) == (first.strikes + 1 >= policy.strike_limit)
+    and second.strikes == min(first.strikes + 1, policy.strike_limit)
+    and not second.found_damage
+    and third.blame == second.blame
+    and third.failures == second.failures
+    and third.strikes == second.strikes
+}
+
+// A task that begins some work and never checks in is named, whatever happened before and since.
+pub fn hung_task_is_named(
+  edit chip: Chip,
+  roster: Roster,
+  policy: Policy,
+  earlier: [Step],
+  hung: Task,
+  later: [Step],
+) -> Bool {
+  require not roster.essential.is_empty(), not later.has(:check_in(hung))
+
+  claim succeeds and result
+
+  var first = boot(edit chip, roster, policy)
+  run(edit first, edit chip, earlier)
+  if not chip.is_running or not first.active().has(hung) { return true }
+
+  take_step(edit first, edit chip, :begin(hung))
+  run(edit first, edit chip, later)
+  if chip.is_running { return true }
+
+  blame = boot(edit chip, roster, policy).blame
+  prove blame == saved_record(first).suspects
+  prove first.running.has(hung)
+  prove first.waiting.union(first.running).has(hung)
+  blame.missing.has(hung) and blame.running.has(hung)
 }

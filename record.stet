@@ -59,11 +59,17 @@ fn save(address: Address, payload: u32) { Board.store(address, seal(address, pay
 
 // One bad word condemns the whole record.
 pub fn decode(words: [u64; retained_words]) -> Found {
-  if words.all(word => word == 0) { return :blank }
+  // What was saved reads back, and nothing but a saved record is ever read.
+  claim every record: Record {
+    if holds(words, record) { result == :intact(record) }
+  }
 
-  suspects = unseal(suspects_address, words[suspects_address]) else return :damaged
-  blame = unseal(blame_address, words[blame_address]) else return :damaged
-  history = unseal(history_address, words[history_address]) else return :damaged
+  claim if result is :intact(record) { holds(words, record) }
+
+  bad: Found = if words.all(word => word == 0) { :blank } else { :damaged }
+  suspects = unseal(suspects_address, words[suspects_address]) else return bad
+  blame = unseal(blame_address, words[blame_address]) else return bad
+  history = unseal(history_address, words[history_address]) else return bad
   :intact(Record {
     suspects: Blame.unpack(suspects),
     blame: Blame.unpack(blame),
@@ -71,11 +77,20 @@ pub fn decode(words: [u64; retained_words]) -> Found {
   })
 }
 
+// Whether these words are exactly what saving the record writes.
+pub spec fn holds(words: [u64; retained_words], record: Record) -> Bool {
+  words[suspects_address] == seal(suspects_address, record.suspects.pack())
+    and words[blame_address] == seal(blame_address, record.blame.pack())
+    and words[history_address] == seal(history_address, record.history.pack())
+}
+
 fn seal(address: Address, payload: u32) -> u64 {
   (u64(checksum(address, payload)) << 32) | u64(payload)
 }
 
 fn unseal(address: Address, word: u64) -> u32? {
+  claim every sealed: u32 { (result == sealed) == (word == seal(address, sealed)) }
+
   payload = u32.wrap(word)
   if word == seal(address, payload) { payload } else { none }
 }
@@ -88,6 +103,8 @@ fn checksum(address: Address, payload: u32) -> u32 {
 fn Blame.pack(self) -> u32 { (u32(@running.bits) << 16) | u32(@missing.bits) }
 
 fn Blame.unpack(payload: u32) -> Blame {
+  claim every blame: Blame { (result == blame) == (blame.pack() == payload) }
+
   Blame {
     missing: TaskSet { bits: u16.wrap(payload) },
     running: TaskSet { bits: u16(payload >> 16) },
@@ -100,6 +117,8 @@ fn History.pack(self) -> u32 {
 }
 
 fn History.unpack(payload: u32) -> History {
+  claim every history: History { (result == history) == (history.pack() == payload) }
+
   History {
     failures: Int(payload & max_failures),
     strikes: Int((payload >> 27) & 15),

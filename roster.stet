@@ -19,7 +19,11 @@ pub fn TaskSet.has(self, task: Task) -> Bool { @bits & task.bit() != 0 }
 
 pub fn TaskSet.is_empty(self) -> Bool { @bits == 0 }
 
-pub fn TaskSet.union(self, other: TaskSet) -> TaskSet { TaskSet { bits: @bits | other.bits } }
+pub fn TaskSet.union(self, other: TaskSet) -> TaskSet {
+  claim every task: Task { result.has(task) == (@has(task) or other.has(task)) }
+
+  TaskSet { bits: @bits | other.bits }
+}
 
 pub fn TaskSet.add(edit self, task: Task) {
   claim every other: Task { @has(other) == (other == task or (old self).has(other)) }
