@@ -198,3 +198,21 @@ pub fn hung_task_is_named(
   prove first.waiting.union(first.running).has(hung)
   blame.missing.has(hung) and blame.running.has(hung)
 }
+
+// Unless the memory is a record that could have been saved, or is new, nothing in it is used. The
+// boot says so and comes up in safe mode.
+pub fn damage_is_not_trusted(edit chip: Chip, roster: Roster, policy: Policy) -> Bool {
+  require not roster.essential.is_empty()
+
+  claim succeeds and result
+
+  has_failed = chip.cause != :power_on
+  if record.decode(chip.memory) is :intact(_) { return true }
+  if chip.memory == [0, 0, 0] and not has_failed { return true }
+
+  supervisor = boot(edit chip, roster, policy)
+  supervisor.found_damage
+    and supervisor.mode() == :safe
+    and supervisor.failures == Int(has_failed)
+    and supervisor.blame == if has_failed { Blame { missing: roster.everyone } } else { Blame {} }
+}

@@ -125,3 +125,52 @@ fn History.unpack(payload: u32) -> History {
     is_counted: payload >> 31 == 1,
   }
 }
+
+// A record is never read if one byte of one of its words has changed, whatever the other words
+// hold.
+pub proof fn damaged_byte_is_found(
+  words: [u64; retained_words],
+  address: Address,
+  payload: u32,
+  at: Int,
+) {
+  require 0 <= at < 8, differ_in_byte(words[address], seal(address, payload), at)
+
+  claim decode(words) is not :intact(_)
+
+  damaged_word_is_found(words[address], address, payload, at)
+  prove decode(words) is not :intact(_) by { cases address }
+}
+
+spec fn differ_in_byte(a: u64, b: u64, at: Int) -> Bool {
+  0 <= at < 8 and a != b and (a ^ b) & ~(u64(0xff) << (8 * at)) == 0
+}
+
+proof fn damaged_word_is_found(word: u64, address: Address, payload: u32, at: Int) {
+  require differ_in_byte(word, seal(address, payload), at)
+
+  claim unseal(address, word) is none
+
+  found = u32.wrap(word)
+  halves_differ(word, checksum(address, payload), payload, at)
+  if at < 4 {
+    crc.crc32c_shows_change(u32(address + 1), payload.le_bytes(), at, found.le_bytes()[at])
+    prove found.le_bytes()[..] == payload.le_bytes()[..].with_item_at(at, found.le_bytes()[at])
+    prove checksum(address, found) != checksum(address, payload)
+  }
+}
+
+// The damage is either in the checksum, or in one byte of the data.
+proof fn halves_differ(word: u64, sum: u32, payload: u32, at: Int) {
+  require differ_in_byte(word, (u64(sum) << 32) | u64(payload), at)
+
+  claim if at >= 4 { u32.wrap(word) == payload } by bits
+  claim if at < 4 { word >> 32 == u64(sum) } by bits
+  claim if at < 4 {
+    every i in 0..4 {
+      (u32.wrap(word).le_bytes()[i] == payload.le_bytes()[i]) == (i != at)
+    }
+  } by {
+    cases at
+  }
+}
