@@ -55,6 +55,7 @@ pub fn Supervisor.boot(take roster: Roster, policy: Policy = Policy {}) -> Super
     fails NoEssentialTask uses Board {
   claim fails == (old roster).essential.is_empty()
   claim if succeeds { result.waiting == result.active() }
+  claim Board.feed never called
 
   if roster.essential.is_empty() { fail NoEssentialTask {} }
   cause = Board.reset_cause()
@@ -98,6 +99,8 @@ fn active_in(mode: Mode, roster: Roster) -> TaskSet {
 // between is then named even if it had already checked in during this round. It returns false if
 // the task must skip its work, as an optional one must in safe mode.
 pub fn Supervisor.begin(edit self, task: Task) -> Bool uses Board {
+  claim Board.feed never called
+  claim @waiting == old @waiting
   claim result
     == if @mode() == :safe { @roster.essential.has(task) } else { @roster.everyone.has(task) }
 
@@ -108,6 +111,7 @@ pub fn Supervisor.begin(edit self, task: Task) -> Bool uses Board {
 }
 
 pub fn Supervisor.check_in(edit self, task: Task) uses Board {
+  claim Board.feed never called
   claim every other: Task {
     @waiting.has(other) == (other != task and (old @waiting).has(other))
   }
