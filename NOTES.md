@@ -15,3 +15,15 @@
 5. A damaged record is never trusted.
 6. Repeated failures bring the incubator up in safe mode, where it only holds its temperature.
 7. No hang cooks the eggs.
+
+## Other rules
+- Every watchdog reset is a failure, even one from other code feeding early. A power cut isn't one.
+- Two watchdog resets with no boot between them count as one, since the board has a single flag.
+- The blame is for the latest failure only. It's empty if every task had checked in and none was at
+  work, as when the supervisor was no longer polled.
+- After a damaged record, the count of failures starts again. If the watchdog caused that boot, the
+  count is 1 and every task is named as missing.
+- All-zero memory is a first boot, unless the watchdog caused the boot. Then it's damage.
+- The count of failures stops at 134,217,727.
+- Any reset or power cut starts the healthy hour again.
+- Two tasks can't have the same name.
