@@ -126,14 +126,8 @@ fn run(edit supervisor: Supervisor, edit chip: Chip, steps: [Step]) {
     }
   }
 
-  for at, step in steps {
+  for step in steps {
     invariant chip.is_running and is_saved(supervisor, chip)
-    invariant supervisor.failures == old supervisor.failures
-    invariant every task: Task {
-      if (old supervisor.running).has(task) and not steps[..at].has(:check_in(task)) {
-        supervisor.running.has(task)
-      }
-    }
 
     take_step(edit supervisor, edit chip, step)
     if not chip.is_running { return }
@@ -194,8 +188,6 @@ pub fn hung_task_is_named(
 
   blame = boot(edit chip, roster, policy).blame
   prove blame == saved_record(first).suspects
-  prove first.running.has(hung)
-  prove first.waiting.union(first.running).has(hung)
   blame.missing.has(hung) and blame.running.has(hung)
 }
 

@@ -139,7 +139,6 @@ pub proof fn damaged_byte_is_found(
   claim decode(words) is not :intact(_)
 
   damaged_word_is_found(words[address], address, payload, at)
-  prove decode(words) is not :intact(_) by { cases address }
 }
 
 spec fn differ_in_byte(a: u64, b: u64, at: Int) -> Bool {
@@ -155,8 +154,6 @@ proof fn damaged_word_is_found(word: u64, address: Address, payload: u32, at: In
   halves_differ(word, checksum(address, payload), payload, at)
   if at < 4 {
     crc.crc32c_shows_change(u32(address + 1), payload.le_bytes(), at, found.le_bytes()[at])
-    prove found.le_bytes()[..] == payload.le_bytes()[..].with_item_at(at, found.le_bytes()[at])
-    prove checksum(address, found) != checksum(address, payload)
   }
 }
 
@@ -170,7 +167,5 @@ proof fn halves_differ(word: u64, sum: u32, payload: u32, at: Int) {
     every i in 0..4 {
       (u32.wrap(word).le_bytes()[i] == payload.le_bytes()[i]) == (i != at)
     }
-  } by {
-    cases at
   }
 }
