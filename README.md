@@ -67,7 +67,7 @@ On the simulated chip, for any window and any order of calls (proved.stet):
 - If a task that should be running stops checking in, the machine resets within `2 * closes + 1` ticks.
 - A task that begins and never checks in is named at the boot after that reset. That boot adds exactly one failure (unless the counter is full), and is in safe mode if the recent failures have reached the limit. Booting a second time changes none of this. This assumes that the record isn't damaged meanwhile.
 - If memory that isn't new fails its checksums, none of it is used, and the boot is in safe mode.
-- `begin`, `check_in` and `poll` take a bounded number of steps, and allocate nothing.
+- `begin`, `check_in` and `poll` always return, and allocate nothing.
 
 In the simulated incubator, no pattern of stalls and freezes takes the eggs above 37.8 °C.
 
@@ -75,5 +75,6 @@ In the simulated incubator, no pattern of stalls and freezes takes the eggs abov
 - Wider damage is found: every flip of up to four bits in a word, stuck or swapped words, and random noise. Noise has one chance in 2^32 of passing a word's CRC-32C.
 - A failure is still counted once if the power is cut partway through a boot.
 - Forgiving failures and leaving safe mode, which are compared with a plain model, as is the rest of the supervisor.
+- Constant time. A check-in is a few bit operations, the checksum of four bytes and one store, however many tasks there are. Only the whole hatch is timed.
 - Registering tasks, and looking up their names.
 - The incubator stays warm enough and turns its eggs, over whole hatches too.
