@@ -17,7 +17,13 @@ pub data TaskSet { bits: u16 = 0 }
 
 pub fn TaskSet.has(self, task: Task) -> Bool { @bits & task.bit() != 0 }
 
-pub fn TaskSet.is_empty(self) -> Bool { @bits == 0 }
+pub fn TaskSet.is_empty(self) -> Bool {
+  claim result == every task: Task { not @has(task) }
+
+  // A set that isn't empty has the task at its lowest bit.
+  prove if @bits != 0 { @has(Task { index: @bits.trailing_zeros() }) }
+  @bits == 0
+}
 
 pub fn TaskSet.union(self, other: TaskSet) -> TaskSet {
   claim every task: Task { result.has(task) == (@has(task) or other.has(task)) }
