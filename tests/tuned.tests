@@ -1,0 +1,189 @@
+// Compares the tuned supervisor and incubator with the plain ones, after every call.
+
+import ./plain { PlainIncubator, PlainSupervisor }
+import ../board { Address, Board, Window }
+import ../chip { Chip }
+import ../incubator { Fault, Incubator, Job, hour, second }
+import ../roster { Roster, Task }
+import ../watchdog { Policy, Supervisor }
+
+type Write = feed | clear | store(Address, u64)
+
+// Notes each write on its way to the board, so that a skipped or reordered one shows.
+type Tap { writes: List<Write> = [] }
+
+Tap is Board {
+  forward feed_window, elapsed_ticks, reset_cause, load
+
+  fn feed(edit self) {
+    @writes.push(:feed)
+    Board.feed()
+  }
+
+  fn clear_reset_cause(edit self) {
+    @writes.push(:clear)
+    Board.clear_reset_cause()
+  }
+
+  fn store(edit self, address: Address, word: u64) {
+    @writes.push(:store(address, word))
+    Board.store(address, word)
+  }
+}
+
+fn expect_same_chips(chip: Chip, plain: Chip) {
+  expect chip.memory == plain.memory and chip.elapsed == plain.elapsed
+  expect chip.is_running == plain.is_running and chip.cause == plain.cause
+}
+
+fn expect_same_supervisors(supervisor: Supervisor, plain: PlainSupervisor) {
+  expect supervisor.waiting == plain.waiting and supervisor.running == plain.running
+  expect supervisor.active() == plain.active() and supervisor.blame == plain.blame
+  expect supervisor.failures == plain.history.failures
+  expect supervisor.strikes == plain.history.strikes
+  expect supervisor.found_damage == plain.found_damage
+}
+
+type Twins { chip: Chip, supervisor: Supervisor, plain_chip: Chip, plain: PlainSupervisor }
+
+fn Twins.boot(take chip: Chip, roster: Roster, policy: Policy) -> Twins {
+  chip.restart()
+  var plain_chip = copy chip, tap = Tap {}, plain_tap = Tap {}
+  supervisor = with Board = edit chip, Board = edit tap { Supervisor.boot(roster, policy) }
+  plain = with Board = edit plain_chip, Board = edit plain_tap {
+    PlainSupervisor.boot(roster, policy)
+  }
+
+  expect tap.writes == plain_tap.writes
+  expect_same_supervisors(supervisor, plain)
+  Twins { chip, supervisor, plain_chip, plain }
+}
+
+type Call = begin(Task) | check_in(Task) | poll
+
+fn Twins.call(edit self, call: Call) {
+  var tap = Tap {}, plain_tap = Tap {}, may_run = false
+  with Board = edit @chip, Board = edit tap {
+    match call {
+      :begin(task) => may_run = @supervisor.begin(task)
+      :check_in(task) => @supervisor.check_in(task)
+      :poll => @supervisor.poll()
+    }
+  }
+
+  with Board = edit @plain_chip, Board = edit plain_tap {
+    match call {
+      :begin(task) => expect @plain.begin(task) == may_run
+      :check_in(task) => @plain.check_in(task)
+      :poll => @plain.poll()
+    }
+  }
+
+  expect tap.writes == plain_tap.writes
+  expect_same_chips(@chip, @plain_chip)
+  expect_same_supervisors(@supervisor, @plain)
+}
+
+fn Twins.tick(edit self) {
+  @chip.tick()
+  @plain_chip.tick()
+}
+
+// The first task is essential, and so is each other one whose bit is set.
+fn roster_of(size: Int, essential: u16) -> (Roster, List<Task>) {
+  var roster = Roster(), tasks = List<Task>()
+  for number in 0..size {
+    is_essential = number == 0 or (essential >> number) & 1 == 1
+    tasks.push(roster.register("{number}", if is_essential { :essential } else { :optional }))
+  }
+
+  (roster, tasks)
+}
+
+type Index = Int where 0 <= it < 16
+type Few = Int where 0 <= it <= 8
+
+// In a round, the tasks take turns, apart from one that may sit it out.
+type Step =
+  | begin(Index)
+  | check_in(Index)
+  | work(Index)
+  | poll
+  | ticks(Few)
+  | rounds(Few, Index?)
+  | damage(Address, u64)
+  | reboot
+
+data Setup { last_task: Index, essential: u16, opens: Few, width: Few, limit: Few, stretch: Few }
+
+// The calls may overlap, repeat, name tasks that aren't registered, or come after a reset.
+test "the supervisor makes the same writes as the plain one" (setup: Setup, steps: List<Step>) {
+  (roster, _) = roster_of(setup.last_task + 1, setup.essential)
+  (_, tasks) = roster_of(16, 0)
+  window = Window { opens: u32(setup.opens), closes: u32(setup.opens + setup.width) }
+  policy = Policy { strike_limit: setup.limit / 3 + 1, healthy_stretch: u32(setup.stretch) }
+  var twins = Twins.boot(Chip(window), roster, policy)
+  for step in steps {
+    match step {
+      :begin(index) => twins.call(:begin(tasks[index]))
+      :check_in(index) => twins.call(:check_in(tasks[index]))
+      :work(index) => twins.work(tasks[index])
+      :poll => twins.call(:poll)
+      :ticks(count) => for _ in 0..count { twins.tick() }
+      :rounds(count, absent) => for _ in 0..count {
+        for index in 0..=setup.last_task {
+          if absent != index { twins.work(tasks[index]) }
+        }
+
+        twins.call(:poll)
+        twins.tick()
+      }
+      :damage(address, flips) => {
+        twins.chip.damage(address, flips)
+        twins.plain_chip.damage(address, flips)
+      }
+      :reboot => twins = Twins.boot(twins.chip, roster, policy)
+    }
+  }
+}
+
+fn Twins.work(edit self, task: Task) {
+  @call(:begin(task))
+  @call(:check_in(task))
+}
+
+test "any two tasks may overlap, across a feed too" {
+  (roster, tasks) = roster_of(16, 0)
+  var twins = Twins.boot(Chip(Window { opens: 0, closes: 1 }), roster, Policy {})
+  first = tasks[each(0..16)]
+  other = tasks[each(0..16)]
+  for task in tasks { twins.work(task) }
+  calls: List<Call> = [:begin(first), :begin(other), :poll, :check_in(first), :begin(first)]
+  for call in calls + [:check_in(other), :check_in(first)] { twins.call(call) }
+}
+
+fn run_both(edit incubator: Incubator, edit plain: PlainIncubator, ticks: Int, fault: Fault?) {
+  for _ in 0..ticks {
+    expect incubator.tick(fault) == plain.tick(fault)
+    expect incubator.now == plain.now and incubator.turns == plain.turns
+    expect incubator.temperature == plain.temperature and incubator.displayed == plain.displayed
+    expect incubator.is_heater_on() == plain.is_heater_on
+    expect_same_chips(incubator.chip, plain.chip)
+    expect_same_supervisors(incubator.supervisor, plain.supervisor)
+  }
+}
+
+test "the incubator agrees with the plain one, whatever hangs" (spells: [(u8, Fault?)]) {
+  var incubator = Incubator(), plain = PlainIncubator()
+  for (ticks, fault) in spells { run_both(edit incubator, edit plain, ticks, fault) }
+}
+
+test "the incubator agrees with the plain one through safe mode and out of it" {
+  var incubator = Incubator(), plain = PlainIncubator()
+  job = each(Job.all)
+  run_both(edit incubator, edit plain, hour / 4, none)
+  run_both(edit incubator, edit plain, 30 * second, each(:stall(job), :freeze(job)))
+  expect incubator.supervisor.mode() == :safe
+  run_both(edit incubator, edit plain, hour + 30 * second, none)
+  expect incubator.supervisor.mode() == :normal
+}
