@@ -12,6 +12,7 @@ must not panic
 import crc
 import ./board { Address, Board, retained_words }
 import ./roster { TaskSet }
+import ./seal { checksum, seal }
 
 const suspects_address = 0
 const blame_address = 1
@@ -51,7 +52,10 @@ pub fn load() -> Found {
   decode([Board.load(suspects_address), Board.load(blame_address), Board.load(history_address)])
 }
 
-pub fn save_suspects(suspects: Blame) { save(suspects_address, suspects.pack()) }
+// The suspects change at every call, so the supervisor keeps their word and flips bits of it.
+pub fn seal_suspects(suspects: Blame) -> u64 { seal(suspects_address, suspects.pack()) }
+pub fn save_suspects(word: u64) { Board.store(suspects_address, word) }
+
 pub fn save_blame(blame: Blame) { save(blame_address, blame.pack()) }
 pub fn save_history(history: History) { save(history_address, history.pack()) }
 
@@ -84,10 +88,6 @@ pub spec fn holds(words: [u64; retained_words], record: Record) -> Bool {
     and words[history_address] == seal(history_address, record.history.pack())
 }
 
-fn seal(address: Address, payload: u32) -> u64 {
-  (u64(checksum(address, payload)) << 32) | u64(payload)
-}
-
 fn unseal(address: Address, word: u64) -> u32? {
   claim every sealed: u32 { (result == sealed) == (word == seal(address, sealed)) }
 
@@ -95,11 +95,7 @@ fn unseal(address: Address, word: u64) -> u32? {
   if word == seal(address, payload) { payload } else { none }
 }
 
-// The address seeds the checksum, so a word that's stored in the wrong place doesn't pass.
-fn checksum(address: Address, payload: u32) -> u32 {
-  crc.crc32c(u32(address + 1), payload.le_bytes())
-}
-
+// A Task's flips depend on this layout.
 fn Blame.pack(self) -> u32 { (u32(@running.bits) << 16) | u32(@missing.bits) }
 
 fn Blame.unpack(payload: u32) -> Blame {

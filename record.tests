@@ -4,7 +4,7 @@ import ./chip { Chip }
 fn words_of(record: Record) -> [u64; retained_words] {
   var chip = Chip(Window { opens: 1, closes: 1 })
   with Board = edit chip {
-    save_suspects(record.suspects)
+    save_suspects(seal_suspects(record.suspects))
     save_blame(record.blame)
     save_history(record.history)
   }

@@ -4,13 +4,33 @@ pub module
 
 must not panic
 
+import ./seal { flips_of }
+
 // The retained record has one bit for each task, in a field of this width.
 pub const max_tasks = 16
 
 // Use a Task only with the roster that it came from.
-pub type Task { pub readonly index: Int } where 0 <= index < max_tasks
+pub type Task {
+  pub readonly index: Int,
+  // The bits that flip in the record's word of suspects, when this task becomes both missing and
+  // running or stops being both. The low 16 are the task's bit in a TaskSet.
+  internal readonly flips: u64,
+} where 0 <= index < max_tasks
+  claim @flips == flips_of(@index) ^ flips_of(max_tasks + @index)
+  claim u16.wrap(@flips) == u16(1) << @index
 
 pub Task is Equal
+
+fn Task.at(index: Int) -> Task {
+  require 0 <= index < max_tasks
+
+  Task { index, flips: flips_of(index) ^ flips_of(max_tasks + index) }
+}
+
+// The bits that flip when it only becomes missing, or stops being so.
+internal fn Task.missing_flips(self) -> u64 { flips_of(@index) }
+
+internal fn Task.bit(self) -> u16 { u16.wrap(@flips) }
 
 // Bit n stands for the task whose index is n.
 pub data TaskSet { bits: u16 = 0 }
@@ -18,32 +38,30 @@ pub data TaskSet { bits: u16 = 0 }
 pub fn TaskSet.has(self, task: Task) -> Bool { @bits & task.bit() != 0 }
 
 pub fn TaskSet.is_empty(self) -> Bool {
-  claim result == every task: Task { not @has(task) }
+  tested claim result == every task: Task { not @has(task) }
 
   // A set that isn't empty has the task at its lowest bit.
-  prove if @bits != 0 { @has(Task { index: @bits.trailing_zeros() }) }
+  prove if @bits != 0 { @has(Task.at(@bits.trailing_zeros())) }
   @bits == 0
 }
 
 pub fn TaskSet.union(self, other: TaskSet) -> TaskSet {
-  claim every task: Task { result.has(task) == (@has(task) or other.has(task)) }
+  tested claim every task: Task { result.has(task) == (@has(task) or other.has(task)) }
 
   TaskSet { bits: @bits | other.bits }
 }
 
 pub fn TaskSet.add(edit self, task: Task) {
-  claim every other: Task { @has(other) == (other == task or (old self).has(other)) }
+  tested claim every other: Task { @has(other) == (other == task or (old self).has(other)) }
 
   @bits |= task.bit()
 }
 
 pub fn TaskSet.remove(edit self, task: Task) {
-  claim every other: Task { @has(other) == (other != task and (old self).has(other)) }
+  tested claim every other: Task { @has(other) == (other != task and (old self).has(other)) }
 
   @bits &= ~task.bit()
 }
-
-fn Task.bit(self) -> u16 { u16(1) << @index }
 
 // Only essential tasks run in safe mode.
 pub type Role = essential | optional
@@ -82,7 +100,7 @@ pub fn Roster.register(edit self, name: Str, role: Role) -> Task fails RosterErr
   if @names.size == max_tasks { fail :too_many_tasks }
   if @names.any(taken => taken == name) { fail :duplicate_name }
 
-  task = Task { index: @names.size }
+  task = Task.at(@names.size)
   @names.push(name)
   @everyone.add(task)
   if role == :essential { @essential.add(task) }
@@ -93,7 +111,7 @@ pub fn Roster.register(edit self, name: Str, role: Role) -> Task fails RosterErr
 pub fn Roster.names_of(self, tasks: TaskSet) -> List<Text> {
   var found = List<Text>()
   for index, name in @names {
-    if tasks.has(Task { index }) { found.push(name) }
+    if tasks.has(Task.at(index)) { found.push(name) }
   }
 
   found

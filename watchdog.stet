@@ -37,10 +37,22 @@ pub unique type Supervisor {
   pub readonly waiting: TaskSet,
   // The tasks that have begun some work, and haven't checked in since.
   pub readonly running: TaskSet = TaskSet {},
+  // The tasks that run in the current mode.
+  allowed: TaskSet,
+  // The record's word of suspects, as it was last stored. A hang may stop the supervisor too, so
+  // every call stores it, and doesn't wait until the deadline to note who's missing.
+  suspects: u64,
+  // What that word is at the start of a round in which no task is at work.
+  all_awaited: u64,
 }
   claim not @roster.essential.is_empty()
   // It never waits for a task that it doesn't let run.
   claim @waiting.bits & ~@active().bits == 0
+
+  // What's kept for speed is never out of date.
+  claim @allowed == active_in(@mode(), @roster)
+  claim @suspects == word_of(@waiting, @running)
+  claim @all_awaited == word_of(@allowed, TaskSet {})
 
 // With no essential task, safe mode would feed the timer while nothing held the temperature.
 pub data NoEssentialTask {}
@@ -62,6 +74,7 @@ pub fn Supervisor.boot(take roster: Roster, policy: Policy = Policy {}) -> Super
   found = record.load()
   outcome = recovery.recover(found, cause, roster.everyone, policy)
   waiting = active_in(recovery.mode_after(outcome.history.strikes, policy), roster)
+  suspects = word_of(waiting, TaskSet {})
   supervisor = Supervisor {
     roster,
     policy,
@@ -71,6 +84,9 @@ pub fn Supervisor.boot(take roster: Roster, policy: Policy = Policy {}) -> Super
     failures: outcome.history.failures,
     strikes: outcome.history.strikes,
     waiting,
+    allowed: waiting,
+    suspects,
+    all_awaited: suspects,
   }
 
   // The power may be cut between any two of these. Until the cause is cleared, the old suspects
@@ -79,14 +95,14 @@ pub fn Supervisor.boot(take roster: Roster, policy: Policy = Policy {}) -> Super
   record.save_blame(outcome.blame)
   Board.clear_reset_cause()
   record.save_history(outcome.history)
-  supervisor.save_suspects()
+  record.save_suspects(suspects)
   supervisor
 }
 
 pub fn Supervisor.mode(self) -> Mode { recovery.mode_after(@strikes, @policy) }
 
 // The tasks that run in the current mode. Only these have to check in.
-pub fn Supervisor.active(self) -> TaskSet { active_in(@mode(), @roster) }
+pub fn Supervisor.active(self) -> TaskSet { @allowed }
 
 fn active_in(mode: Mode, roster: Roster) -> TaskSet {
   match mode {
@@ -98,45 +114,59 @@ fn active_in(mode: Mode, roster: Roster) -> TaskSet {
 // Call this before each piece of a task's work, and `check_in` after it. A task that hangs in
 // between is then named even if it had already checked in during this round. It returns false if
 // the task must skip its work, as an optional one must in safe mode.
-pub fn Supervisor.begin(edit self, task: Task) -> Bool uses Board {
-  claim Board.feed never called
-  claim @waiting == old @waiting
-  claim result
+pub inline fn Supervisor.begin(edit self, task: Task) -> Bool uses Board {
+  tested claim Board.feed never called
+  tested claim @waiting == old @waiting
+  tested claim result
     == if @mode() == :safe { @roster.essential.has(task) } else { @roster.everyone.has(task) }
 
-  if not @active().has(task) { return false }
+  if not @allowed.has(task) { return false }
+
+  // Most often the task isn't a suspect. If it is, it's taken out of the word before it's put in.
+  if @suspects & u64(task.bit()) != 0 {
+    @suspects ^= if @running.has(task) { task.flips } else { task.missing_flips() }
+  }
+
+  @suspects ^= task.flips
   @running.add(task)
-  @save_suspects()
+  record.save_suspects(@suspects)
   true
 }
 
-pub fn Supervisor.check_in(edit self, task: Task) uses Board {
-  claim Board.feed never called
-  claim every other: Task {
+pub inline fn Supervisor.check_in(edit self, task: Task) uses Board {
+  tested claim Board.feed never called
+  tested claim every other: Task {
     @waiting.has(other) == (other != task and (old @waiting).has(other))
   }
 
+  // Written this way, the test is one that the compiler can drop after a `begin`.
+  if @running.bits & task.bit() == task.bit() {
+    @suspects ^= task.flips
+    @running.bits ^= task.bit()
+  } else if @waiting.has(task) {
+    @suspects ^= task.missing_flips()
+  }
+
   @waiting.remove(task)
-  @running.remove(task)
-  @save_suspects()
+  record.save_suspects(@suspects)
 }
 
 // Feeds the timer if its window is open and every task has checked in. Call it on every tick, after
 // that tick's tasks.
-pub fn Supervisor.poll(edit self) uses Board {
-  claim before Board.feed() {
+pub inline fn Supervisor.poll(edit self) uses Board {
+  tested claim before Board.feed() {
     last Board.feed_window() returned window
       and last Board.elapsed_ticks() returned elapsed
       and window.opens <= elapsed <= window.closes
   }
 
-  claim before Board.feed() {
+  tested claim before Board.feed() {
     every task: Task { not (old @waiting).has(task) }
   }
 
   // A check-in counts toward one feed only.
-  claim Board.feed.calls.size <= 1
-  claim @waiting == if Board.feed called { @active() } else { old @waiting }
+  tested claim Board.feed.calls.size <= 1
+  tested claim @waiting == if Board.feed called { @active() } else { old @waiting }
 
   if not @waiting.is_empty() { return }
   elapsed = Board.elapsed_ticks()
@@ -144,11 +174,12 @@ pub fn Supervisor.poll(edit self) uses Board {
 
   Board.feed()
   if @strikes > 0 { @count_healthy(elapsed) }
-  @waiting = @active()
-  @save_suspects()
+  @waiting = @allowed
+  @suspects = if @running.is_empty() { @all_awaited } else { word_of(@waiting, @running) }
+  record.save_suspects(@suspects)
 }
 
-fn Supervisor.count_healthy(edit self, ticks: Ticks) {
+inline fn Supervisor.count_healthy(edit self, ticks: Ticks) {
   total = Int(@healthy_ticks) + Int(ticks)
   if total < @policy.healthy_stretch {
     @healthy_ticks = u32(total)
@@ -157,10 +188,11 @@ fn Supervisor.count_healthy(edit self, ticks: Ticks) {
 
   @healthy_ticks = 0
   @strikes = recovery.forgive(@strikes, @policy)
+  @allowed = active_in(@mode(), @roster)
+  @all_awaited = word_of(@allowed, TaskSet {})
   record.save_history(History { failures: @failures, strikes: @strikes })
 }
 
-// A hang may stop the supervisor too, so it can't wait until the deadline to note who's missing.
-fn Supervisor.save_suspects(self) {
-  record.save_suspects(Blame { missing: @waiting.union(@running), running: @running })
+fn word_of(waiting: TaskSet, running: TaskSet) -> u64 {
+  record.seal_suspects(Blame { missing: waiting.union(running), running })
 }
