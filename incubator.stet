@@ -36,7 +36,6 @@ type Volatile {
 pub type Incubator {
   pub readonly chip: Chip,
   pub readonly supervisor: Supervisor,
-  tasks: [Task; 3],
   volatile: Volatile = Volatile {},
   // The ticks since it was first switched on.
   pub readonly now: Int = 0,
@@ -47,9 +46,7 @@ pub type Incubator {
   turned_in_hour: Int = 0,
 }
   claim @chip.is_running and @chip.window == window
-  claim @supervisor.roster.essential.has(@tasks[0])
-    and @tasks[0] != @tasks[1]
-    and @tasks[0] != @tasks[2]
+  claim @supervisor.roster.essential.has(task_of(:thermostat))
 
   // No hang cooks the eggs.
   claim @temperature <= 37_800_000
@@ -58,20 +55,33 @@ pub type Incubator {
   claim if @volatile.is_heater_on {
     @temperature
       <= heat.rest_from + heat.heater_gain * (
-        Int(@chip.elapsed) + if @supervisor.waiting.has(@tasks[0]) { Int(window.closes) } else { 0 }
+        Int(@chip.elapsed)
+          + if @supervisor.waiting.has(task_of(:thermostat)) { Int(window.closes) } else { 0 }
       )
   }
 
 // Returns a new incubator at room temperature, which has just booted.
 pub fn Incubator.new() -> Incubator {
-  var roster = Roster(), chip = Chip(window)
+  var chip = Chip(window)
+  supervisor = boot(edit chip)
+  Incubator { chip, supervisor }
+}
+
+// The jobs are registered when the program is built, so their tasks are constants.
+data Staff { roster: Roster, tasks: [Task; 3] }
+
+const staff = register_all()
+
+fn task_of(job: Job) -> Task { staff.tasks[Int(job)] }
+
+fn register_all() -> Staff {
+  var roster = Roster()
   tasks = [
     register(edit roster, :thermostat),
     register(edit roster, :turner),
     register(edit roster, :display),
   ]
-  supervisor = boot(edit chip, roster)
-  Incubator { chip, supervisor, tasks }
+  Staff { roster, tasks }
 }
 
 fn register(edit roster: Roster, job: Job) -> Task {
@@ -80,10 +90,10 @@ fn register(edit roster: Roster, job: Job) -> Task {
   }
 }
 
-fn boot(edit chip: Chip, roster: Roster) -> Supervisor {
+fn boot(edit chip: Chip) -> Supervisor {
   chip.restart()
   with Board = edit chip {
-    Supervisor.boot(copy roster) catch _ { panic("the thermostat is essential") }
+    Supervisor.boot(staff.roster) catch _ { panic("the thermostat is essential") }
   }
 }
 
@@ -104,13 +114,13 @@ pub fn Incubator.tick(edit self, fault: Fault? = none) -> Bool {
   if @chip.is_running { return false }
 
   @volatile = Volatile {}
-  @supervisor = boot(edit @chip, @supervisor.roster)
+  @supervisor = boot(edit @chip)
   true
 }
 
 inline fn Incubator.run_if_due(edit self, job: Job, fault: Fault?) {
   if @now % job.period != 0 or @volatile.is_frozen or @volatile.is_stalled[Int(job)] { return }
-  task = @tasks[Int(job)]
+  task = task_of(job)
   may_run = with Board = edit @chip { @supervisor.begin(task) }
   if not may_run { return }
 

@@ -34,9 +34,7 @@ test "any job that hangs with the heater on is named within six seconds, and the
   var incubator = warm_incubator()
   job = each(Job.all)
   fault: Fault = each(:stall(job), :freeze(job))
-  while not incubator.supervisor.running.has(incubator.tasks[Int(job)]) {
-    _ = incubator.tick(fault)
-  }
+  while not incubator.supervisor.running.has(task_of(job)) { _ = incubator.tick(fault) }
 
   hung_at = incubator.now
   while not incubator.tick() {}
