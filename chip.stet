@@ -27,6 +27,13 @@ pub fn Chip.tick(edit self) {
   if @elapsed < @window.closes { @elapsed += 1 } else { @reset(:too_late) }
 }
 
+// The same as `tick`, for a caller that knows that the window won't close.
+internal inline fn Chip.tick_in_time(edit self) {
+  proved require @is_running and @elapsed < @window.closes
+
+  @elapsed += 1
+}
+
 pub fn Chip.cut_power(edit self) { @is_running = false }
 
 // Starts the machine again, after a reset or a power cut. The firmware should boot next.

@@ -26,6 +26,35 @@ pub fn after_tick(temperature: Temperature, is_heater_on: Bool) -> Temperature {
   temperature + gain - (temperature - room) / time_constant
 }
 
+type Change = Int where -heater_gain <= it <= heater_gain
+
+// The loss is rounded down, so a tick makes the same change to every temperature from low to high.
+// That lasts for about thirty ticks, which need no division.
+internal data Trend { change: Change = 0, low: Temperature = room, high: Temperature = room }
+
+internal fn trend_at(temperature: Temperature, is_heater_on: Bool) -> Trend {
+  tested claim temperature + result.change == after_tick(temperature, is_heater_on)
+
+  gain = if is_heater_on { heater_gain } else { 0 }
+  loss = (temperature - room) / time_constant
+  low = room + loss * time_constant
+  Trend { change: gain - loss, low, high: min(low + time_constant - 1, ceiling) }
+}
+
+internal fn Trend.covers(self, temperature: Int) -> Bool { @low <= temperature <= @high }
+
+// Whether the thermostat might switch the heater within this many ticks. A trend only ever slows
+// down, so the temperature can't get further than it would at today's rate.
+internal fn Trend.may_switch(
+  self,
+  temperature: Temperature,
+  is_heater_on: Bool,
+  ticks: u8,
+) -> Bool {
+  furthest = temperature + Int(ticks) * @change
+  if is_heater_on { furthest >= rest_from } else { furthest < heat_below }
+}
+
 pub fn should_heat(temperature: Temperature, is_heater_on: Bool) -> Bool {
   temperature < if is_heater_on { rest_from } else { heat_below }
 }

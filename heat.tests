@@ -20,3 +20,11 @@ test should_heat {
   37_599_999, true  => true
   37_600_000, true  => false
 }
+
+test "a trend gives the plain change wherever it applies" (start: Temperature, is_heater_on: Bool) {
+  trend = trend_at(start, is_heater_on)
+  expect trend.covers(start)
+  for temperature in [trend.low, start, trend.high] {
+    expect temperature + trend.change == after_tick(temperature, is_heater_on)
+  }
+}

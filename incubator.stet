@@ -4,9 +4,9 @@ pub module
 
 must only panic explicitly
 
-import ./board { Board, Window }
+import ./board { Board, Ticks, Window }
 import ./chip { Chip }
-import ./heat { Temperature }
+import ./heat { Temperature, Trend }
 import ./roster { Role, Roster, Task }
 import ./watchdog { Supervisor }
 
@@ -22,6 +22,25 @@ pub table Job | role: Role | period: Int {
   display     | :optional  | 5
 }
 
+// The jobs' schedule repeats after this many ticks.
+const cycle = 40
+
+expect Job.all.all(job => cycle % job.period == 0)
+
+// For each tick of the cycle, how many ticks lie between it and each job's next run.
+const gaps = all_gaps()
+
+fn all_gaps() -> [[u8; 3]; cycle] {
+  var all = [[u8(0); 3]; cycle]
+  for phase in 0..cycle {
+    for job in Job.all {
+      all[phase][Int(job)] = u8(job.period - 1 - phase % job.period)
+    }
+  }
+
+  all
+}
+
 // While a fault lasts, its job hangs whenever it runs, and stays hung until a reset. A stall stops
 // only that job. A freeze stops the other jobs and the supervisor too.
 pub type Fault = stall(Job) | freeze(Job)
@@ -31,6 +50,16 @@ type Volatile {
   is_heater_on: Bool = false,
   is_frozen: Bool = false,
   is_stalled: [Bool; 3] = [false; 3],
+}
+
+// Most ticks are *quiet*: any job that's due has already checked in during this round and has
+// nothing new to do, so the supervisor, the record and the heater would all stay as they are. This
+// is a run of such ticks. Its times are readings of the chip's timer.
+type Quiet {
+  until: Ticks where it <= window.closes = 0,
+  // The display is the exception, since it always has a new temperature to show.
+  next_display: Ticks = 0,
+  trend: Trend = Trend {},
 }
 
 pub type Incubator {
@@ -44,9 +73,13 @@ pub type Incubator {
   pub readonly turns: Int = 0,
   // The hour of the last turn. It's read from the tray, so it survives a reset.
   turned_in_hour: Int = 0,
-}
+  quiet: Quiet = Quiet {},
+} where now >= 0
   claim @chip.is_running and @chip.window == window
   claim @supervisor.roster.essential.has(task_of(:thermostat))
+  claim if @chip.elapsed < @quiet.until {
+    @quiet.trend == heat.trend_at(@temperature, @volatile.is_heater_on)
+  }
 
   // No hang cooks the eggs.
   claim @temperature <= 37_800_000
@@ -100,7 +133,24 @@ fn boot(edit chip: Chip) -> Supervisor {
 pub fn Incubator.is_heater_on(self) -> Bool { @volatile.is_heater_on }
 
 // Lets one tick pass. Returns true if the watchdog reset the machine, which has then booted again.
-pub fn Incubator.tick(edit self, fault: Fault? = none) -> Bool {
+pub inline fn Incubator.tick(edit self, fault: Fault? = none) -> Bool {
+  if @chip.elapsed >= @quiet.until or fault is not none { return @full_tick(fault) }
+
+  @now += 1
+  if @chip.elapsed == @quiet.next_display {
+    @displayed = @temperature
+    @quiet.next_display = @chip.elapsed + u32(Job.display.period)
+  }
+
+  next = @temperature + @quiet.trend.change
+  if not @quiet.trend.covers(next) { @quiet.trend = heat.trend_at(next, @volatile.is_heater_on) }
+  @temperature = next
+  @chip.tick_in_time()
+  false
+}
+
+fn Incubator.full_tick(edit self, fault: Fault?) -> Bool {
+  @quiet.until = 0
   @now += 1
   @run_if_due(:thermostat, fault)
   @run_if_due(:turner, fault)
@@ -111,11 +161,36 @@ pub fn Incubator.tick(edit self, fault: Fault? = none) -> Bool {
 
   @temperature = heat.after_tick(@temperature, @volatile.is_heater_on)
   @chip.tick()
-  if @chip.is_running { return false }
+  if @chip.is_running {
+    // A task that's still running has hung.
+    if fault is none and @supervisor.running.is_empty() { @quiet = @quiet_ahead() }
+    return false
+  }
 
   @volatile = Volatile {}
   @supervisor = boot(edit @chip)
   true
+}
+
+// The quiet ticks that come next, if no job has hung.
+inline fn Incubator.quiet_ahead(self) -> Quiet {
+  gap = gaps[@now % cycle]
+  waiting = @supervisor.waiting
+  trend = heat.trend_at(@temperature, @volatile.is_heater_on)
+
+  // The turner runs so seldom that it always gets a full tick.
+  var ticks = gap[Int(Job.turner)]
+  if waiting.has(task_of(:display)) { ticks = min(ticks, gap[Int(Job.display)]) }
+  if waiting.has(task_of(:thermostat))
+      or trend.may_switch(@temperature, @volatile.is_heater_on, ticks) {
+    ticks = min(ticks, gap[Int(Job.thermostat)])
+  }
+
+  // The poll's next feed ends the run, and so would a reset.
+  until = min(@chip.elapsed + ticks, if waiting.is_empty() { window.opens } else { window.closes })
+  is_display_on = @supervisor.active().has(task_of(:display))
+  next_display = if is_display_on { @chip.elapsed + gap[Int(Job.display)] } else { until }
+  Quiet { until, next_display, trend }
 }
 
 inline fn Incubator.run_if_due(edit self, job: Job, fault: Fault?) {

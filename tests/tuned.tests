@@ -178,6 +178,15 @@ test "the incubator agrees with the plain one, whatever hangs" (spells: [(u8, Fa
   for (ticks, fault) in spells { run_both(edit incubator, edit plain, ticks, fault) }
 }
 
+// By then it's up to temperature, so the thermostat is switching the heater on and off.
+test "a warm incubator agrees with the plain one too" (wait: u8, spells: [(u8, Fault?)]) {
+  var incubator = Incubator(), plain = PlainIncubator()
+  for _ in 0..hour / 5 { _ = (incubator.tick(), plain.tick(none)) }
+  expect incubator.temperature > 37_300_000
+  run_both(edit incubator, edit plain, 3 * Int(wait), none)
+  for (ticks, fault) in spells { run_both(edit incubator, edit plain, ticks, fault) }
+}
+
 test "the incubator agrees with the plain one through safe mode and out of it" {
   var incubator = Incubator(), plain = PlainIncubator()
   job = each(Job.all)
