@@ -9,7 +9,6 @@
 
 must not panic
 
-import crc
 import ./board { Address, Board, retained_words }
 import ./roster { TaskSet }
 import ./seal { checksum, seal }
@@ -146,11 +145,7 @@ proof fn damaged_word_is_found(word: u64, address: Address, payload: u32, at: In
 
   claim unseal(address, word) is none
 
-  found = u32.wrap(word)
   halves_differ(word, checksum(address, payload), payload, at)
-  if at < 4 {
-    crc.crc32c_shows_change(u32(address + 1), payload.le_bytes(), at, found.le_bytes()[at])
-  }
 }
 
 // The damage is either in the checksum, or in one byte of the data.
