@@ -33,7 +33,7 @@ type Change = Int where -heater_gain <= it <= heater_gain
 internal data Trend { change: Change = 0, low: Temperature = room, high: Temperature = room }
 
 internal fn trend_at(temperature: Temperature, is_heater_on: Bool) -> Trend {
-  tested claim temperature + result.change == after_tick(temperature, is_heater_on)
+  claim temperature + result.change == after_tick(temperature, is_heater_on)
 
   gain = if is_heater_on { heater_gain } else { 0 }
   loss = (temperature - room) / time_constant

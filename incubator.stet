@@ -143,8 +143,13 @@ pub inline fn Incubator.tick(edit self, fault: Fault? = none) -> Bool {
   }
 
   next = @temperature + @quiet.trend.change
-  if not @quiet.trend.covers(next) { @quiet.trend = heat.trend_at(next, @volatile.is_heater_on) }
-  @temperature = next
+  if @quiet.trend.covers(next) {
+    @temperature = next
+  } else {
+    @temperature = heat.after_tick(@temperature, @volatile.is_heater_on)
+    @quiet.trend = heat.trend_at(@temperature, @volatile.is_heater_on)
+  }
+
   @chip.tick_in_time()
   false
 }
@@ -155,6 +160,7 @@ fn Incubator.full_tick(edit self, fault: Fault?) -> Bool {
   @run_if_due(:thermostat, fault)
   @run_if_due(:turner, fault)
   @run_if_due(:display, fault)
+  prove @supervisor.active().has(task_of(:thermostat))
   if not @volatile.is_frozen {
     with Board = edit @chip { @supervisor.poll() }
   }
@@ -194,6 +200,8 @@ inline fn Incubator.quiet_ahead(self) -> Quiet {
 }
 
 inline fn Incubator.run_if_due(edit self, job: Job, fault: Fault?) {
+  proved require @quiet.until == 0
+
   if @now % job.period != 0 or @volatile.is_frozen or @volatile.is_stalled[Int(job)] { return }
   task = task_of(job)
   may_run = with Board = edit @chip { @supervisor.begin(task) }

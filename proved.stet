@@ -11,6 +11,17 @@ import ./watchdog { Policy, Supervisor }
 pub type Step = begin(Task) | check_in(Task) | poll | tick
 
 fn take_step(edit supervisor: Supervisor, edit chip: Chip, step: Step) {
+  // A step never rests a task, and only a task's own check-in ends its work.
+  claim every task: Task {
+    if (old supervisor).active().has(task) { supervisor.active().has(task) }
+  }
+
+  claim every task: Task {
+    if (old supervisor.running).has(task) and step != :check_in(task) {
+      supervisor.running.has(task)
+    }
+  }
+
   match step {
     :begin(task) => with Board = edit chip { _ = supervisor.begin(task) }
     :check_in(task) => with Board = edit chip { supervisor.check_in(task) }

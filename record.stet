@@ -11,7 +11,7 @@ must not panic
 
 import ./board { Address, Board, retained_words }
 import ./roster { TaskSet }
-import ./seal { checksum, seal }
+import ./seal { checksum, damaged_byte_changes_checksum, seal }
 
 const suspects_address = 0
 const blame_address = 1
@@ -146,6 +146,9 @@ proof fn damaged_word_is_found(word: u64, address: Address, payload: u32, at: In
   claim unseal(address, word) is none
 
   halves_differ(word, checksum(address, payload), payload, at)
+  if at < 4 {
+    damaged_byte_changes_checksum(address, payload, u32.wrap(word), at)
+  }
 }
 
 // The damage is either in the checksum, or in one byte of the data.
@@ -155,8 +158,6 @@ proof fn halves_differ(word: u64, sum: u32, payload: u32, at: Int) {
   claim if at >= 4 { u32.wrap(word) == payload } by bits
   claim if at < 4 { word >> 32 == u64(sum) } by bits
   claim if at < 4 {
-    every i in 0..4 {
-      (u32.wrap(word).le_bytes()[i] == payload.le_bytes()[i]) == (i != at)
-    }
-  }
+    u32.wrap(word) != payload and (u32.wrap(word) ^ payload) & ~(u32(0xff) << (8 * at)) == 0
+  } by bits
 }

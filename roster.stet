@@ -38,7 +38,7 @@ pub data TaskSet { bits: u16 = 0 }
 pub fn TaskSet.has(self, task: Task) -> Bool { @bits & task.bit() != 0 }
 
 pub fn TaskSet.is_empty(self) -> Bool {
-  tested claim result == every task: Task { not @has(task) }
+  claim result == every task: Task { not @has(task) }
 
   // A set that isn't empty has the task at its lowest bit.
   prove if @bits != 0 { @has(Task.at(@bits.trailing_zeros())) }
@@ -46,19 +46,19 @@ pub fn TaskSet.is_empty(self) -> Bool {
 }
 
 pub fn TaskSet.union(self, other: TaskSet) -> TaskSet {
-  tested claim every task: Task { result.has(task) == (@has(task) or other.has(task)) }
+  claim every task: Task { result.has(task) == (@has(task) or other.has(task)) }
 
   TaskSet { bits: @bits | other.bits }
 }
 
 pub fn TaskSet.add(edit self, task: Task) {
-  tested claim every other: Task { @has(other) == (other == task or (old self).has(other)) }
+  claim every other: Task { @has(other) == (other == task or (old self).has(other)) }
 
   @bits |= task.bit()
 }
 
 pub fn TaskSet.remove(edit self, task: Task) {
-  tested claim every other: Task { @has(other) == (other != task and (old self).has(other)) }
+  claim every other: Task { @has(other) == (other != task and (old self).has(other)) }
 
   @bits &= ~task.bit()
 }

@@ -42,3 +42,31 @@ fn all_terms() -> [u32; 32] {
 fn crc_of(address: Address, payload: u32) -> u32 {
   crc.crc32c(u32(address + 1), payload.le_bytes())
 }
+
+pub proof fn flipping_is_sealing(address: Address, payload: u32, bit: Bit) {
+  claim seal(address, payload) ^ flips_of(bit) == seal(address, payload ^ (u32(1) << bit))
+}
+
+pub proof fn damaged_byte_changes_checksum(address: Address, payload: u32, found: u32, at: Int) {
+  require 0 <= at < 4, found != payload, (found ^ payload) & ~(u32(0xff) << (8 * at)) == 0
+
+  claim checksum(address, found) != checksum(address, payload)
+
+  checksum_is_linear(address, found, payload)
+  spec byte = u8.wrap((found ^ payload) >> (8 * at))
+  prove byte != 0 and found ^ payload == u32(byte) << (8 * at) by bits
+  byte_adds_to_checksum(byte)
+}
+
+proof fn checksum_is_linear(address: Address, a: u32, b: u32) {
+  claim checksum(address, a) ^ checksum(address, b) == checksum(0, a ^ b) ^ of_zero[0]
+}
+
+proof fn byte_adds_to_checksum(byte: u8) {
+  require byte != 0
+
+  claim checksum(0, u32(byte)) != of_zero[0] by bits
+  claim checksum(0, u32(byte) << 8) != of_zero[0] by bits
+  claim checksum(0, u32(byte) << 16) != of_zero[0] by bits
+  claim checksum(0, u32(byte) << 24) != of_zero[0] by bits
+}

@@ -115,12 +115,14 @@ fn active_in(mode: Mode, roster: Roster) -> TaskSet {
 // between is then named even if it had already checked in during this round. It returns false if
 // the task must skip its work, as an optional one must in safe mode.
 pub inline fn Supervisor.begin(edit self, task: Task) -> Bool uses Board {
-  tested claim Board.feed never called
-  tested claim @waiting == old @waiting
-  tested claim result
+  claim Board.feed never called
+  claim @waiting == old @waiting
+  claim result
     == if @mode() == :safe { @roster.essential.has(task) } else { @roster.everyone.has(task) }
 
   if not @allowed.has(task) { return false }
+
+  proof flips_are_right(@waiting, @running, task)
 
   // Most often the task isn't a suspect. If it is, it's taken out of the word before it's put in.
   if @suspects & u64(task.bit()) != 0 {
@@ -134,39 +136,51 @@ pub inline fn Supervisor.begin(edit self, task: Task) -> Bool uses Board {
 }
 
 pub inline fn Supervisor.check_in(edit self, task: Task) uses Board {
-  tested claim Board.feed never called
-  tested claim every other: Task {
+  claim Board.feed never called
+  claim every other: Task {
     @waiting.has(other) == (other != task and (old @waiting).has(other))
   }
+
+  claim every other: Task {
+    @running.has(other) == (other != task and (old @running).has(other))
+  }
+
+  proof flips_are_right(@waiting, @running, task)
+
+  spec cleared = word_of(without(@waiting, task), without(@running, task))
+  prove (@running.bits & task.bit() == task.bit()) == @running.has(task)
 
   // Written this way, the test is one that the compiler can drop after a `begin`.
   if @running.bits & task.bit() == task.bit() {
     @suspects ^= task.flips
-    @running.bits ^= task.bit()
   } else if @waiting.has(task) {
     @suspects ^= task.missing_flips()
   }
 
+  prove @suspects == cleared
   @waiting.remove(task)
+  @running.remove(task)
+  prove @waiting == without(old @waiting, task) and @running == without(old @running, task)
   record.save_suspects(@suspects)
 }
 
 // Feeds the timer if its window is open and every task has checked in. Call it on every tick, after
 // that tick's tasks.
 pub inline fn Supervisor.poll(edit self) uses Board {
-  tested claim before Board.feed() {
+  claim before Board.feed() {
     last Board.feed_window() returned window
       and last Board.elapsed_ticks() returned elapsed
       and window.opens <= elapsed <= window.closes
   }
 
-  tested claim before Board.feed() {
+  claim before Board.feed() {
     every task: Task { not (old @waiting).has(task) }
   }
 
   // A check-in counts toward one feed only.
-  tested claim Board.feed.calls.size <= 1
-  tested claim @waiting == if Board.feed called { @active() } else { old @waiting }
+  claim Board.feed.calls.size <= 1
+  claim @waiting == if Board.feed called { @active() } else { old @waiting }
+  claim (old @allowed).bits & ~@allowed.bits == 0
 
   if not @waiting.is_empty() { return }
   elapsed = Board.elapsed_ticks()
@@ -188,11 +202,33 @@ inline fn Supervisor.count_healthy(edit self, ticks: Ticks) {
 
   @healthy_ticks = 0
   @strikes = recovery.forgive(@strikes, @policy)
-  @allowed = active_in(@mode(), @roster)
+  @allowed = active_in(recovery.mode_after(@strikes, @policy), @roster)
   @all_awaited = word_of(@allowed, TaskSet {})
   record.save_history(History { failures: @failures, strikes: @strikes })
 }
 
 fn word_of(waiting: TaskSet, running: TaskSet) -> u64 {
   record.seal_suspects(Blame { missing: waiting.union(running), running })
+}
+
+// Flipping a task's bits gives the word that sealing the new sets would.
+proof fn flips_are_right(waiting: TaskSet, running: TaskSet, task: Task) {
+  spec word = word_of(waiting, running)
+  spec cleared = word_of(without(waiting, task), without(running, task))
+
+  claim (word & u64(task.bit()) != 0) == (waiting.has(task) or running.has(task))
+  claim cleared
+    == if running.has(task) {
+      word ^ task.flips
+    } else if waiting.has(task) {
+      word ^ task.missing_flips()
+    } else {
+      word
+    }
+
+  claim word_of(waiting, TaskSet { bits: running.bits | task.bit() }) == cleared ^ task.flips
+}
+
+spec fn without(tasks: TaskSet, task: Task) -> TaskSet {
+  TaskSet { bits: tasks.bits & ~task.bit() }
 }
