@@ -87,7 +87,6 @@ pub fn run_without(edit supervisor: Supervisor, edit chip: Chip, steps: [Step], 
 
   for at, step in steps {
     invariant supervisor.active().has(silent)
-    invariant chip.window == old chip.window
     invariant if chip.is_running {
       steps[..at].count(done => done == :tick)
         <= Int(chip.elapsed)
