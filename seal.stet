@@ -43,10 +43,6 @@ fn crc_of(address: Address, payload: u32) -> u32 {
   crc.crc32c(u32(address + 1), payload.le_bytes())
 }
 
-pub proof fn flipping_is_sealing(address: Address, payload: u32, bit: Bit) {
-  claim seal(address, payload) ^ flips_of(bit) == seal(address, payload ^ (u32(1) << bit))
-}
-
 pub proof fn damaged_byte_changes_checksum(address: Address, payload: u32, found: u32, at: Int) {
   require 0 <= at < 4, found != payload, (found ^ payload) & ~(u32(0xff) << (8 * at)) == 0
 

@@ -180,6 +180,8 @@ pub inline fn Supervisor.poll(edit self) uses Board {
   // A check-in counts toward one feed only.
   claim Board.feed.calls.size <= 1
   claim @waiting == if Board.feed called { @active() } else { old @waiting }
+
+  // A poll may end safe mode, but never rests a task.
   claim (old @allowed).bits & ~@allowed.bits == 0
 
   if not @waiting.is_empty() { return }
