@@ -22,10 +22,12 @@ pub table Job | role: Role | period: Int {
   display     | :optional  | 5
 }
 
-// The jobs' schedule repeats after this many ticks.
+// Jobs only run at the start of a slot, and their schedule repeats in each cycle. Both are in
+// ticks.
+const slot = 5
 const cycle = 40
 
-expect Job.all.all(job => cycle % job.period == 0)
+expect Job.all.all(job => job.period % slot == 0 and cycle % job.period == 0)
 
 // For each tick of the cycle, how many ticks lie between it and each job's next run.
 const gaps = all_gaps()
@@ -157,9 +159,12 @@ pub inline fn Incubator.tick(edit self, fault: Fault? = none) -> Bool {
 fn Incubator.full_tick(edit self, fault: Fault?) -> Bool {
   @quiet.until = 0
   @now += 1
-  @run_if_due(:thermostat, fault)
-  @run_if_due(:turner, fault)
-  @run_if_due(:display, fault)
+  if @now % slot == 0 {
+    @run_if_due(:thermostat, fault)
+    @run_if_due(:turner, fault)
+    @run_if_due(:display, fault)
+  }
+
   prove @supervisor.active().has(task_of(:thermostat))
   if not @volatile.is_frozen {
     with Board = edit @chip { @supervisor.poll() }
