@@ -53,13 +53,21 @@ incubator.stet runs a thermostat, an egg turner and a display under the supervis
 
     stet build demo/main.stet -o tmp/hatch && tmp/hatch
 
-That prints the log of a three-week hatch with three faults. Its 36 million ticks take about 0.4 s.
+That prints the log of a three-week hatch with three faults. Its 36 million ticks take about 0.2 s.
+
+## Speed
+    stet build bench/main.stet -o tmp/bench && tmp/bench chip 3 && tmp/bench incubator 20
+
+That runs three-week hatches with a hang each day and one long fault. Sixteen tasks on the simulated chip take about 0.9 s a hatch, for 337 million pairs of `begin` and `check_in`. The incubator takes about 0.15 s. Either program peaks at about 0.5 MB.
+
+A check-in works out no checksum. A CRC is linear, so it flips the task's own bits in the word that was last stored, and stores that. The incubator takes a short path on ticks when its jobs would change nothing but the display.
 
 ## What's proved
 For any board:
 - The supervisor feeds only when the timer's last reading was inside the window, and every task that runs in this mode has checked in since the last feed.
 - In safe mode, `begin` lets only essential tasks run.
 - A record reads back as it was stored, and one with a single damaged byte is never accepted.
+- The word of suspects that the supervisor keeps up to date by flipping bits is always the one that working out its checksum would give.
 - The supervisor's own code never panics.
 
 On the simulated chip, for any window and any order of calls (proved.stet):
@@ -75,6 +83,8 @@ In the simulated incubator, no pattern of stalls and freezes takes the eggs abov
 - Wider damage is found: every flip of up to four bits in a word, stuck or swapped words, and random noise. Noise has one chance in 2^32 of passing a word's CRC-32C.
 - A failure is still counted once if the power is cut partway through a boot.
 - Forgiving failures and leaving safe mode, which are compared with a plain model, as is the rest of the supervisor.
-- Constant time. A check-in is a few bit operations, the checksum of four bytes and one store, however many tasks there are. Only the whole hatch is timed.
+- The checksum is the standard CRC-32C.
+- The supervisor makes the same writes as a plain version that works everything out at each call, and the incubator, with its short path, has the same state as a plain one after every tick (tests/tuned.tests).
+- Constant time. A check-in is a few bit operations and one store, however many tasks there are. Only the whole hatch is timed.
 - Registering tasks, and looking up their names.
 - The incubator stays warm enough and turns its eggs, over whole hatches too.
