@@ -1,81 +1,134 @@
-// The supervisor and the incubator as they were before they were tuned. They work everything out
-// afresh at each call, and tuned.tests compares the real ones with them.
+// Plain versions of the supervisor and the incubator, which tuned.tests compares the real ones
+// with. They work everything out afresh at each call. They read, recover and write the record by
+// their own code, so that a slip in the package's isn't made here too.
 
 import crc
 import ../board { Address, Board, Ticks }
 import ../chip { Chip }
 import ../heat { heat_below, heater_gain, rest_from, room }
 import ../incubator { Fault, Job, hour, window }
-import ../record { Blame, History }
+import ../record { Blame, History, Record }
 import ../recovery { Policy }
 import ../roster { Roster, Task, TaskSet }
 
-fn save(address: Address, payload: Int) {
+fn word_for(address: Address, payload: Int) -> u64 {
   checksum = crc.crc32c(u32(address + 1), u32(payload).le_bytes())
-  Board.store(address, (u64(checksum) << 32) | u64(payload))
+  (u64(checksum) << 32) | u64(payload)
 }
 
 fn save_blame(address: Address, blame: Blame) {
-  save(address, (Int(blame.running.bits) << 16) + blame.missing.bits)
+  Board.store(address, word_for(address, (Int(blame.running.bits) << 16) + blame.missing.bits))
 }
 
 fn save_history(history: History) {
-  save(2, (Int(history.is_counted) << 31) + (history.strikes << 27) + history.failures)
+  payload = (Int(history.is_counted) << 31) + (history.strikes << 27) + history.failures
+  Board.store(2, word_for(2, payload))
+}
+
+fn load(address: Address) -> Int? {
+  word = Board.load(address)
+  payload = Int(word % (1 << 32))
+  if word == word_for(address, payload) { payload } else { none }
+}
+
+fn load_blame(address: Address) -> Blame? {
+  payload = try load(address)
+  Blame {
+    missing: TaskSet { bits: u16(payload % 65_536) },
+    running: TaskSet { bits: u16(payload / 65_536) },
+  }
+}
+
+fn load_record() -> Record? {
+  payload = try load(2)
+  history = History {
+    failures: payload % (1 << 27),
+    strikes: payload / (1 << 27) % 16,
+    is_counted: payload >= 1 << 31,
+  }
+
+  Record { suspects: try load_blame(0), blame: try load_blame(1), history }
 }
 
 pub data PlainSupervisor {
   roster: Roster,
   policy: Policy,
-  found_damage: Bool,
-  blame: Blame,
-  history: History,
+  found_damage: Bool = false,
+  blame: Blame = Blame {},
+  history: History = History {},
   healthy_ticks: Int = 0,
   waiting: TaskSet = TaskSet {},
   running: TaskSet = TaskSet {},
 }
 
 pub fn PlainSupervisor.boot(roster: Roster, policy: Policy = Policy {}) -> PlainSupervisor {
-  cause = Board.reset_cause()
-  outcome = recovery.recover(record.load(), cause, roster.everyone, policy)
-  var supervisor = PlainSupervisor {
-    roster,
-    policy,
-    found_damage: outcome.found_damage,
-    blame: outcome.blame,
-    history: outcome.history,
+  has_failed = Board.reset_cause() != :power_on
+  var supervisor = PlainSupervisor { roster, policy }
+  if load_record() is some(record) {
+    supervisor.carry_on(record, has_failed)
+  } else {
+    supervisor.start_again(has_failed)
   }
 
-  supervisor.waiting = supervisor.active()
-
-  save_history(History { ..outcome.history, is_counted: cause != :power_on })
-  save_blame(1, outcome.blame)
-  Board.clear_reset_cause()
-  save_history(outcome.history)
-  supervisor.save_suspects()
   supervisor
 }
 
-pub fn PlainSupervisor.active(self) -> TaskSet {
-  if @history.strikes >= @policy.strike_limit { @roster.essential } else { @roster.everyone }
+fn PlainSupervisor.carry_on(edit self, record: Record, has_failed: Bool) {
+  @blame = if has_failed { record.suspects } else { record.blame }
+  @history = History { failures: record.history.failures, strikes: record.history.strikes }
+  if has_failed and not record.history.is_counted {
+    if @history.failures < 134_217_727 { @history.failures += 1 }
+    @history.strikes = min(@history.strikes + 1, @policy.strike_limit)
+  }
+
+  @save_record(has_failed)
 }
 
+fn PlainSupervisor.start_again(edit self, has_failed: Bool) {
+  @found_damage = has_failed or [0, 1, 2].any(address => Board.load(address) != 0)
+  if @found_damage { @history.strikes = @policy.strike_limit }
+  if has_failed {
+    @history.failures = 1
+    @blame.missing = @roster.everyone
+  }
+
+  @save_record(has_failed)
+}
+
+fn PlainSupervisor.save_record(edit self, has_failed: Bool) {
+  @waiting = @active()
+  save_history(History { ..@history, is_counted: has_failed })
+  save_blame(1, @blame)
+  Board.clear_reset_cause()
+  save_history(@history)
+  @save_suspects()
+}
+
+fn PlainSupervisor.is_safe(self) -> Bool { @history.strikes >= @policy.strike_limit }
+
+pub fn PlainSupervisor.active(self) -> TaskSet {
+  if @is_safe() { @roster.essential } else { @roster.everyone }
+}
+
+fn bit_of(task: Task) -> u16 { u16(1) << task.index }
+
 pub fn PlainSupervisor.begin(edit self, task: Task) -> Bool {
-  if not @active().has(task) { return false }
-  @running.add(task)
+  if @active().bits & bit_of(task) == 0 { return false }
+  @running.bits |= bit_of(task)
   @save_suspects()
   true
 }
 
 pub fn PlainSupervisor.check_in(edit self, task: Task) {
-  @waiting.remove(task)
-  @running.remove(task)
+  @waiting.bits &= ~bit_of(task)
+  @running.bits &= ~bit_of(task)
   @save_suspects()
 }
 
 pub fn PlainSupervisor.poll(edit self) {
-  if not @waiting.is_empty() { return }
   elapsed = Board.elapsed_ticks()
-  if not Board.feed_window().has(elapsed) { return }
+  allowed = Board.feed_window()
+  if @waiting.bits != 0 or elapsed < allowed.opens or elapsed > allowed.closes { return }
 
   Board.feed()
   if @history.strikes > 0 { @count_healthy(elapsed) }
@@ -87,12 +140,13 @@ fn PlainSupervisor.count_healthy(edit self, ticks: Ticks) {
   @healthy_ticks += ticks
   if @healthy_ticks < @policy.healthy_stretch { return }
   @healthy_ticks = 0
-  @history.strikes = recovery.forgive(@history.strikes, @policy)
+  @history.strikes = if @is_safe() { @policy.strike_limit - 1 } else { 0 }
   save_history(@history)
 }
 
 fn PlainSupervisor.save_suspects(self) {
-  save_blame(0, Blame { missing: @waiting.union(@running), running: @running })
+  missing = TaskSet { bits: @waiting.bits | @running.bits }
+  save_blame(0, Blame { missing, running: @running })
 }
 
 pub fn plain_after_tick(temperature: Int, is_heater_on: Bool) -> Int {

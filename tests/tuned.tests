@@ -4,6 +4,7 @@ import ./plain { PlainIncubator, PlainSupervisor }
 import ../board { Address, Board, Window }
 import ../chip { Chip }
 import ../incubator { Fault, Incubator, Job, hour, second }
+import ../record { Record }
 import ../roster { Roster, Task }
 import ../watchdog { Policy, Supervisor }
 
@@ -145,6 +146,22 @@ test "the supervisor makes the same writes as the plain one" (setup: Setup, step
       :reboot => twins = Twins.boot(twins.chip, roster, policy)
     }
   }
+}
+
+// Short runs never leave large counts, or more strikes than the policy allows, as older firmware
+// may.
+test "a boot makes the same of any record as the plain one" (saved: Record, limit: Few) {
+  var chip = Chip(Window { opens: 1, closes: 1 })
+  with Board = edit chip {
+    record.save_suspects(record.seal_suspects(saved.suspects))
+    record.save_blame(saved.blame)
+    record.save_history(saved.history)
+  }
+
+  // The second tick resets the chip.
+  for _ in 0..each(0, 2) { chip.tick() }
+  for address in 0..each(0..=3) { chip.damage(address, chip.memory[address]) }
+  _ = Twins.boot(chip, roster_of(3, 0).0, Policy { strike_limit: limit + 1 })
 }
 
 fn Twins.work(edit self, task: Task) {
