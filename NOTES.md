@@ -18,11 +18,14 @@
 
 ## Other rules
 - Every watchdog reset is a failure, even one from other code feeding early. A power cut isn't one.
-- Two watchdog resets with no boot between them count as one, since the board has a single flag.
+- Two watchdog resets with no finished boot between them may count as one, since the board has a
+  single flag.
 - The blame is for the latest failure only. It's empty if every task had checked in and none was at
   work, as when the supervisor was no longer polled.
 - After a damaged record, the count of failures starts again. If the watchdog caused that boot, the
   count is 1 and every task is named as missing.
+- A power cut during a boot loses nothing. The next boot reports the damage, the blame and the counts
+  that the one that was cut would have.
 - All-zero memory is a first boot, unless the watchdog caused the boot. Then it's damage.
 - The count of failures stops at 134,217,727.
 - Any reset or power cut starts the healthy hour again.

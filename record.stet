@@ -6,6 +6,8 @@
 //
 // Each word has 32 bits of data in its low half, and their CRC-32C in its high half. So an update
 // is a single store, and a reset can't come between the data and its checksum.
+//
+// While a boot replaces a record that it can't use, a Mark stands in place of the history.
 
 must not panic
 
@@ -45,7 +47,12 @@ pub data Record {
   history: History = History {},
 }
 
-pub type Found = blank | intact(Record) | damaged
+// A mark never passes as a history, so the half-replaced record can't be used. It also tells the
+// next boot what this one had found, in case the power is cut first.
+pub type Mark = damage | damage_and_failure
+
+// The last case is a damaged record whose boot, after a watchdog reset, was cut short.
+pub type Found = blank | intact(Record) | damaged | damaged_after_failure
 
 pub fn load() -> Found {
   decode([Board.load(suspects_address), Board.load(blame_address), Board.load(history_address)])
@@ -57,6 +64,9 @@ pub fn save_suspects(word: u64) { Board.store(suspects_address, word) }
 
 pub fn save_blame(blame: Blame) { save(blame_address, blame.pack()) }
 pub fn save_history(history: History) { save(history_address, history.pack()) }
+pub fn save_mark(mark: Mark) { Board.store(history_address, word_of(mark)) }
+
+fn word_of(mark: Mark) -> u64 { ~seal(history_address, u32(Int(mark))) }
 
 fn save(address: Address, payload: u32) { Board.store(address, seal(address, payload)) }
 
@@ -69,7 +79,7 @@ pub fn decode(words: [u64; retained_words]) -> Found {
 
   claim if result is :intact(record) { holds(words, record) }
 
-  bad: Found = if words.all(word => word == 0) { :blank } else { :damaged }
+  bad = without_record(words)
   suspects = unseal(suspects_address, words[suspects_address]) else return bad
   blame = unseal(blame_address, words[blame_address]) else return bad
   history = unseal(history_address, words[history_address]) else return bad
@@ -78,6 +88,16 @@ pub fn decode(words: [u64; retained_words]) -> Found {
     blame: Blame.unpack(blame),
     history: History.unpack(history),
   })
+}
+
+fn without_record(words: [u64; retained_words]) -> Found {
+  if words[history_address] == word_of(:damage_and_failure) {
+    :damaged_after_failure
+  } else if words.all(word => word == 0) {
+    :blank
+  } else {
+    :damaged
+  }
 }
 
 // Whether these words are exactly what saving the record writes.

@@ -18,6 +18,14 @@ test "a record reads back as it was saved" (record: Record) {
 
 test "new memory is blank" { expect decode([0, 0, 0]) == :blank }
 
+test "a record with a mark in it doesn't pass" (record: Record) {
+  var words = words_of(record)
+  (mark, found): (Mark, Found) =
+    each((:damage, :damaged), (:damage_and_failure, :damaged_after_failure))
+  words[history_address] = word_of(mark)
+  expect decode(words) == found
+}
+
 // CRC-32C one bit at a time, from its definition.
 fn plain_checksum(seed: u32, payload: u32) -> u32 {
   var register = ~seed ^ payload

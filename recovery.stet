@@ -3,7 +3,7 @@
 must not panic
 
 import ./board { ResetCause, Ticks }
-import ./record { Blame, Found, History, Strikes, max_failures }
+import ./record { Blame, Found, History, Mark, Strikes, max_failures }
 import ./roster { TaskSet }
 
 pub type Mode = normal | safe
@@ -28,7 +28,8 @@ pub fn forgive(strikes: Strikes, policy: Policy) -> Strikes {
   }
 }
 
-pub data Outcome { found_damage: Bool, blame: Blame, history: History }
+// There's a mark if the record has to be replaced.
+pub data Outcome { found_damage: Bool, blame: Blame, history: History, mark: Mark? = none }
 
 pub fn recover(found: Found, cause: ResetCause, everyone: TaskSet, policy: Policy) -> Outcome {
   has_failed = cause != :power_on
@@ -45,12 +46,18 @@ pub fn recover(found: Found, cause: ResetCause, everyone: TaskSet, policy: Polic
       blame: Blame {},
       history: History {},
     }
-    // With no record to clear any task, all of them are suspects. It may also have said safe mode.
-    :blank | :damaged => Outcome {
-      found_damage: true,
-      blame: if has_failed { Blame { missing: everyone } } else { Blame {} },
-      history: History { failures: Int(has_failed), strikes: policy.strike_limit },
-    }
+    :blank | :damaged => after_damage(has_failed, everyone, policy)
+    :damaged_after_failure => after_damage(has_failed: true, everyone, policy)
+  }
+}
+
+// With no record to clear any task, all of them are suspects. It may also have said safe mode.
+fn after_damage(has_failed: Bool, everyone: TaskSet, policy: Policy) -> Outcome {
+  Outcome {
+    found_damage: true,
+    blame: if has_failed { Blame { missing: everyone } } else { Blame {} },
+    history: History { failures: Int(has_failed), strikes: policy.strike_limit },
+    mark: if has_failed { :damage_and_failure } else { :damage },
   }
 }
 

@@ -89,13 +89,25 @@ pub fn Supervisor.boot(take roster: Roster, policy: Policy = Policy {}) -> Super
     all_awaited: suspects,
   }
 
-  // The power may be cut between any two of these. Until the cause is cleared, the old suspects
-  // stay in place, and the next boot would blame them again without counting them again.
-  record.save_history(History { ..outcome.history, is_counted: cause != :power_on })
-  record.save_blame(outcome.blame)
-  Board.clear_reset_cause()
-  record.save_history(outcome.history)
-  record.save_suspects(suspects)
+  // The power may be cut between any two of these writes.
+  if outcome.mark is some(mark) {
+    // Only the last write removes the mark, so no word of the old record is ever part of a good
+    // one.
+    record.save_mark(mark)
+    record.save_blame(outcome.blame)
+    Board.clear_reset_cause()
+    record.save_suspects(suspects)
+    record.save_history(outcome.history)
+  } else {
+    // Until the cause is cleared, the old suspects stay in place, and the next boot would blame
+    // them again without counting them again.
+    record.save_history(History { ..outcome.history, is_counted: cause != :power_on })
+    record.save_blame(outcome.blame)
+    Board.clear_reset_cause()
+    record.save_history(outcome.history)
+    record.save_suspects(suspects)
+  }
+
   supervisor
 }
 

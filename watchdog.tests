@@ -163,18 +163,21 @@ FailingPower is Board {
   }
 }
 
+// Starts a boot, and cuts the power after this many of its five writes.
+fn Rig.cut_boot(edit self, writes_left: Int) {
+  @chip.restart()
+  with Board = edit @chip, Board = FailingPower { writes_left } {
+    _ = Supervisor.boot(@supervisor.roster, policy)
+  }
+
+  @chip.cut_power()
+}
+
 test "a failure is counted once, wherever the power is cut in the two boots after it" {
   var rig = Rig()
   rig.run(7, [rig.heat, rig.show])
-  for writes_left in [each(0..=5), each(0..=5)] {
-    rig.chip.restart()
-    with Board = edit rig.chip, Board = FailingPower { writes_left } {
-      _ = Supervisor.boot(rig.supervisor.roster, policy)
-    }
-
-    rig.chip.cut_power()
-  }
-
+  rig.cut_boot(each(0..=5))
+  rig.cut_boot(each(0..=5))
   rig.reboot()
   expect rig.supervisor.failures == 1 and not rig.supervisor.found_damage
   expect rig.missing() == ["turn"]
@@ -182,6 +185,30 @@ test "a failure is counted once, wherever the power is cut in the two boots afte
   rig.freeze_in(rig.show)
   rig.reboot()
   expect rig.supervisor.failures == 2
+}
+
+test "power cuts in the boots that find damage lose neither the damage nor the failure" {
+  var rig = Rig()
+  rig.fail_times(1)
+  rig.run(7, [rig.heat, rig.show])
+  rig.chip.damage(each(0..3), 1)
+  cuts = [each(0..=5), each(0..=5)]
+  for writes_left in cuts { rig.cut_boot(writes_left) }
+
+  rig.reboot()
+  expect rig.supervisor.failures == 1 and rig.missing() == ["heat", "turn", "show"]
+  expect rig.supervisor.mode() == :safe
+  expect rig.supervisor.found_damage == not cuts.has(5)
+}
+
+test "a power cut in the boot that finds damage revives none of the record, and adds no failure" {
+  var rig = Rig()
+  rig.fail_times(2)
+  rig.chip.damage(each(0..3), 1)
+  rig.cut_boot(each(0..5))
+  rig.reboot()
+  expect rig.supervisor.found_damage and rig.supervisor.mode() == :safe
+  expect rig.supervisor.failures == 0 and rig.supervisor.blame == Blame {}
 }
 
 test "the third failure in a row brings safe mode, and a power cut doesn't end it" {

@@ -16,6 +16,9 @@ fn word_for(address: Address, payload: Int) -> u64 {
   (u64(checksum) << 32) | u64(payload)
 }
 
+const damage_mark = ~word_for(2, 0)
+const failure_mark = ~word_for(2, 1)
+
 fn save_blame(address: Address, blame: Blame) {
   Board.store(address, word_for(address, (Int(blame.running.bits) << 16) + blame.missing.bits))
 }
@@ -84,7 +87,8 @@ fn PlainSupervisor.carry_on(edit self, record: Record, has_failed: Bool) {
   @save_record(has_failed)
 }
 
-fn PlainSupervisor.start_again(edit self, has_failed: Bool) {
+fn PlainSupervisor.start_again(edit self, is_watchdog_reset: Bool) {
+  has_failed = is_watchdog_reset or Board.load(2) == failure_mark
   @found_damage = has_failed or [0, 1, 2].any(address => Board.load(address) != 0)
   if @found_damage { @history.strikes = @policy.strike_limit }
   if has_failed {
@@ -92,7 +96,13 @@ fn PlainSupervisor.start_again(edit self, has_failed: Bool) {
     @blame.missing = @roster.everyone
   }
 
-  @save_record(has_failed)
+  if not @found_damage { return @save_record(has_failed) }
+  @waiting = @active()
+  Board.store(2, if has_failed { failure_mark } else { damage_mark })
+  save_blame(1, @blame)
+  Board.clear_reset_cause()
+  @save_suspects()
+  save_history(@history)
 }
 
 fn PlainSupervisor.save_record(edit self, has_failed: Bool) {

@@ -10,25 +10,28 @@ import ../watchdog { Policy, Supervisor }
 
 type Write = feed | clear | store(Address, u64)
 
-// Notes each write on its way to the board, so that a skipped or reordered one shows.
-type Tap { writes: List<Write> = [] }
+// Notes each write on its way to the board, so that a skipped or reordered one shows. If the power
+// fails, the writes after the first `lasts_for` don't arrive.
+type Tap { writes: List<Write> = [], lasts_for: Int? = none }
+
+fn Tap.note(edit self, write: Write) -> Bool {
+  @writes.push(write)
+  @lasts_for is not some(limit) or @writes.size <= limit
+}
 
 Tap is Board {
   forward feed_window, elapsed_ticks, reset_cause, load
 
   fn feed(edit self) {
-    @writes.push(:feed)
-    Board.feed()
+    if @note(:feed) { Board.feed() }
   }
 
   fn clear_reset_cause(edit self) {
-    @writes.push(:clear)
-    Board.clear_reset_cause()
+    if @note(:clear) { Board.clear_reset_cause() }
   }
 
   fn store(edit self, address: Address, word: u64) {
-    @writes.push(:store(address, word))
-    Board.store(address, word)
+    if @note(:store(address, word)) { Board.store(address, word) }
   }
 }
 
@@ -47,9 +50,9 @@ fn expect_same_supervisors(supervisor: Supervisor, plain: PlainSupervisor) {
 
 type Twins { chip: Chip, supervisor: Supervisor, plain_chip: Chip, plain: PlainSupervisor }
 
-fn Twins.boot(take chip: Chip, roster: Roster, policy: Policy) -> Twins {
+fn Twins.boot(take chip: Chip, roster: Roster, policy: Policy, lasts_for: Int? = none) -> Twins {
   chip.restart()
-  var plain_chip = copy chip, tap = Tap {}, plain_tap = Tap {}
+  var plain_chip = copy chip, tap = Tap { lasts_for }, plain_tap = Tap { lasts_for }
   supervisor = with Board = edit chip, Board = edit tap { Supervisor.boot(roster, policy) }
   plain = with Board = edit plain_chip, Board = edit plain_tap {
     PlainSupervisor.boot(roster, policy)
@@ -114,6 +117,7 @@ type Step =
   | rounds(Few, Index?)
   | damage(Address, u64)
   | reboot
+  | cut_boot(Few)
 
 data Setup { last_task: Index, essential: u16, opens: Few, width: Few, limit: Few, stretch: Few }
 
@@ -144,6 +148,10 @@ test "the supervisor makes the same writes as the plain one" (setup: Setup, step
         twins.plain_chip.damage(address, flips)
       }
       :reboot => twins = Twins.boot(twins.chip, roster, policy)
+      :cut_boot(writes) => {
+        twins = Twins.boot(twins.chip, roster, policy, lasts_for: writes)
+        twins = Twins.boot(twins.chip, roster, policy)
+      }
     }
   }
 }
