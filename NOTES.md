@@ -26,7 +26,8 @@
   count is 1 and every task is named as missing.
 - A power cut during a boot loses nothing. The next boot reports the damage, the blame and the counts
   that the one that was cut would have.
-- All-zero memory is a first boot, unless the watchdog caused the boot. Then it's damage.
+- All-zero memory, or what a cut in the first boot leaves, is a first boot, unless the watchdog
+  caused the boot. Then it's damage.
 - The count of failures stops at 134,217,727.
 - Any reset or power cut starts the healthy hour again.
 - Two tasks can't have the same name.

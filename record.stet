@@ -7,7 +7,8 @@
 // Each word has 32 bits of data in its low half, and their CRC-32C in its high half. So an update
 // is a single store, and a reset can't come between the data and its checksum.
 //
-// While a boot replaces a record that it can't use, a Mark stands in place of the history.
+// While a boot writes the first record, or replaces a damaged one, a Mark stands in place of the
+// history.
 
 must not panic
 
@@ -47,9 +48,9 @@ pub data Record {
   history: History = History {},
 }
 
-// A mark never passes as a history, so the half-replaced record can't be used. It also tells the
+// A mark never passes as a history, so the half-written record can't be used. It also tells the
 // next boot what this one had found, in case the power is cut first.
-pub type Mark = damage | damage_and_failure
+pub type Mark = damage | damage_and_failure | first_boot
 
 // The last case is a damaged record whose boot, after a watchdog reset, was cut short.
 pub type Found = blank | intact(Record) | damaged | damaged_after_failure
@@ -93,7 +94,7 @@ pub fn decode(words: [u64; retained_words]) -> Found {
 fn without_record(words: [u64; retained_words]) -> Found {
   if words[history_address] == word_of(:damage_and_failure) {
     :damaged_after_failure
-  } else if words.all(word => word == 0) {
+  } else if words[history_address] == word_of(:first_boot) or words.all(word => word == 0) {
     :blank
   } else {
     :damaged

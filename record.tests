@@ -20,10 +20,13 @@ test "new memory is blank" { expect decode([0, 0, 0]) == :blank }
 
 test "a record with a mark in it doesn't pass" (record: Record) {
   var words = words_of(record)
-  (mark, found): (Mark, Found) =
-    each((:damage, :damaged), (:damage_and_failure, :damaged_after_failure))
+  mark = each(Mark.all)
   words[history_address] = word_of(mark)
-  expect decode(words) == found
+  expect decode(words) == match mark {
+    :damage => :damaged
+    :damage_and_failure => :damaged_after_failure
+    :first_boot => :blank
+  }
 }
 
 // CRC-32C one bit at a time, from its definition.

@@ -28,7 +28,7 @@ pub fn forgive(strikes: Strikes, policy: Policy) -> Strikes {
   }
 }
 
-// There's a mark if the record has to be replaced.
+// There's a mark if the boot has to write a whole new record.
 pub data Outcome { found_damage: Bool, blame: Blame, history: History, mark: Mark? = none }
 
 pub fn recover(found: Found, cause: ResetCause, everyone: TaskSet, policy: Policy) -> Outcome {
@@ -45,6 +45,7 @@ pub fn recover(found: Found, cause: ResetCause, everyone: TaskSet, policy: Polic
       found_damage: false,
       blame: Blame {},
       history: History {},
+      mark: :first_boot,
     }
     :blank | :damaged => after_damage(has_failed, everyone, policy)
     :damaged_after_failure => after_damage(has_failed: true, everyone, policy)

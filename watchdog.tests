@@ -211,6 +211,16 @@ test "a power cut in the boot that finds damage revives none of the record, and 
   expect rig.supervisor.failures == 0 and rig.supervisor.blame == Blame {}
 }
 
+test "a power cut in the very first boot isn't taken for damage" {
+  var rig = Rig()
+  rig.chip = Chip(window)
+  rig.cut_boot(each(0..=5))
+  rig.cut_boot(each(0..=5))
+  rig.reboot()
+  expect not rig.supervisor.found_damage and rig.supervisor.mode() == :normal
+  expect rig.supervisor.failures == 0 and rig.supervisor.blame == Blame {}
+}
+
 test "the third failure in a row brings safe mode, and a power cut doesn't end it" {
   var rig = Rig()
   rig.fail_times(2)

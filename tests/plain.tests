@@ -18,6 +18,7 @@ fn word_for(address: Address, payload: Int) -> u64 {
 
 const damage_mark = ~word_for(2, 0)
 const failure_mark = ~word_for(2, 1)
+const first_boot_mark = ~word_for(2, 2)
 
 fn save_blame(address: Address, blame: Blame) {
   Board.store(address, word_for(address, (Int(blame.running.bits) << 16) + blame.missing.bits))
@@ -84,34 +85,33 @@ fn PlainSupervisor.carry_on(edit self, record: Record, has_failed: Bool) {
     @history.strikes = min(@history.strikes + 1, @policy.strike_limit)
   }
 
-  @save_record(has_failed)
-}
-
-fn PlainSupervisor.start_again(edit self, is_watchdog_reset: Bool) {
-  has_failed = is_watchdog_reset or Board.load(2) == failure_mark
-  @found_damage = has_failed or [0, 1, 2].any(address => Board.load(address) != 0)
-  if @found_damage { @history.strikes = @policy.strike_limit }
-  if has_failed {
-    @history.failures = 1
-    @blame.missing = @roster.everyone
-  }
-
-  if not @found_damage { return @save_record(has_failed) }
-  @waiting = @active()
-  Board.store(2, if has_failed { failure_mark } else { damage_mark })
-  save_blame(1, @blame)
-  Board.clear_reset_cause()
-  @save_suspects()
-  save_history(@history)
-}
-
-fn PlainSupervisor.save_record(edit self, has_failed: Bool) {
   @waiting = @active()
   save_history(History { ..@history, is_counted: has_failed })
   save_blame(1, @blame)
   Board.clear_reset_cause()
   save_history(@history)
   @save_suspects()
+}
+
+fn PlainSupervisor.start_again(edit self, is_watchdog_reset: Bool) {
+  has_failed = is_watchdog_reset or Board.load(2) == failure_mark
+  is_new = Board.load(2) == first_boot_mark or [0, 1, 2].all(address => Board.load(address) == 0)
+  @found_damage = has_failed or not is_new
+  if @found_damage { @history.strikes = @policy.strike_limit }
+  if has_failed {
+    @history.failures = 1
+    @blame.missing = @roster.everyone
+  }
+
+  @waiting = @active()
+  Board.store(
+    2,
+    if has_failed { failure_mark } else if is_new { first_boot_mark } else { damage_mark },
+  )
+  save_blame(1, @blame)
+  Board.clear_reset_cause()
+  @save_suspects()
+  save_history(@history)
 }
 
 fn PlainSupervisor.is_safe(self) -> Bool { @history.strikes >= @policy.strike_limit }
