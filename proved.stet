@@ -1,9 +1,10 @@
 // Laws about whole runs of the real supervisor on the simulated chip. This file is only here for
 // its proofs, and the package's users can't import it.
 
-import ./board { Board }
+import ./board { Board, Window }
 import ./chip { Chip }
 import ./record { Blame, History, Record }
+import ./recovery { Outcome }
 import ./roster { Roster, Task }
 import ./watchdog { Policy, Supervisor }
 
@@ -103,8 +104,26 @@ fn boot(edit chip: Chip, roster: Roster, policy: Policy) -> Supervisor {
     chip.is_running and chip.cause == :power_on and is_saved(result, chip)
   }
 
+  claim if succeeds {
+    identical(result.roster, roster)
+      and result.policy == policy
+      and reports(result, next_outcome(old chip, roster, policy))
+  }
+
   chip.restart()
   with Board = edit chip { Supervisor.boot(roster, policy) }
+}
+
+// What a boot would make of this chip. This is only a step in the proofs, and no law mentions it.
+spec fn next_outcome(chip: Chip, roster: Roster, policy: Policy) -> Outcome {
+  recovery.recover(record.decode(chip.memory), chip.cause, roster.everyone, policy)
+}
+
+spec fn reports(supervisor: Supervisor, outcome: Outcome) -> Bool {
+  supervisor.found_damage == outcome.found_damage
+    and supervisor.blame == outcome.blame
+    and supervisor.failures == outcome.history.failures
+    and supervisor.strikes == outcome.history.strikes
 }
 
 // The record is up to date.
@@ -200,20 +219,39 @@ pub fn hung_task_is_named(
   blame.missing.has(hung) and blame.running.has(hung)
 }
 
-// Unless the memory is a record that could have been saved, or is new, nothing in it is used. The
-// boot says so and comes up in safe mode.
+// Unless the memory is a record that could have been saved, or is new, nothing in it is used but
+// the mark of a boot that was cut. The boot says so and comes up in safe mode.
 pub fn damage_is_not_trusted(edit chip: Chip, roster: Roster, policy: Policy) -> Bool {
   require not roster.essential.is_empty()
 
   claim succeeds and result
 
-  has_failed = chip.cause != :power_on
-  if record.decode(chip.memory) is :intact(_) { return true }
-  if chip.memory == [0, 0, 0] and not has_failed { return true }
+  has_failed = chip.cause != :power_on or record.has_mark(chip.memory, :damage_and_failure)
+  is_new = chip.memory == [0, 0, 0] or record.has_mark(chip.memory, :first_boot)
+  if record.decode(chip.memory) is :intact(_) or (is_new and not has_failed) { return true }
 
-  supervisor = boot(edit chip, roster, policy)
+  has_started_again(boot(edit chip, roster, policy), has_failed)
+}
+
+fn has_started_again(supervisor: Supervisor, has_failed: Bool) -> Bool {
+  everyone = supervisor.roster.everyone
   supervisor.found_damage
     and supervisor.mode() == :safe
     and supervisor.failures == Int(has_failed)
-    and supervisor.blame == if has_failed { Blame { missing: roster.everyone } } else { Blame {} }
+    and supervisor.blame == if has_failed { Blame { missing: everyone } } else { Blame {} }
+}
+
+// A new chip has nothing to report.
+pub fn first_boot_is_clean(window: Window, roster: Roster, policy: Policy) -> Bool {
+  require not roster.essential.is_empty()
+
+  claim succeeds and result
+
+  var chip = Chip(window)
+  supervisor = boot(edit chip, roster, policy)
+  not supervisor.found_damage
+    and supervisor.mode() == :normal
+    and supervisor.failures == 0
+    and supervisor.strikes == 0
+    and supervisor.blame == Blame {}
 }

@@ -92,13 +92,17 @@ pub fn decode(words: [u64; retained_words]) -> Found {
 }
 
 fn without_record(words: [u64; retained_words]) -> Found {
-  if words[history_address] == word_of(:damage_and_failure) {
+  if has_mark(words, :damage_and_failure) {
     :damaged_after_failure
-  } else if words[history_address] == word_of(:first_boot) or words.all(word => word == 0) {
+  } else if has_mark(words, :first_boot) or words.all(word => word == 0) {
     :blank
   } else {
     :damaged
   }
+}
+
+pub fn has_mark(words: [u64; retained_words], mark: Mark) -> Bool {
+  words[history_address] == word_of(mark)
 }
 
 // Whether these words are exactly what saving the record writes.
