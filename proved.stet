@@ -1,7 +1,9 @@
 // Laws about whole runs of the real supervisor on the simulated chip. This file is only here for
 // its proofs, and the package's users can't import it.
 
-import ./board { Board, Window }
+part proofs/cuts
+
+import ./board { Address, Board, ResetCause, Ticks, Window }
 import ./chip { Chip }
 import ./record { Blame, History, Record }
 import ./recovery { Outcome }
@@ -164,12 +166,13 @@ fn run(edit supervisor: Supervisor, edit chip: Chip, steps: [Step]) {
 
 // Boots a chip with anything in its memory, and runs any firmware until the watchdog resets it. The
 // next boot names exactly the tasks that were awaited or at work, and adds one failure and one
-// strike. A boot after that changes none of it.
+// strike, even if earlier tries were cut short. A boot after that changes none of it.
 pub fn reset_is_counted_once(
   edit chip: Chip,
   roster: Roster,
   policy: Policy,
   steps: [Step],
+  cuts: [Size],
 ) -> Bool {
   require not roster.essential.is_empty()
 
@@ -179,6 +182,7 @@ pub fn reset_is_counted_once(
   run(edit first, edit chip, steps)
   if chip.is_running { return true }
 
+  _ = try_boots(edit chip, roster, policy, cuts)
   second = boot(edit chip, roster, policy)
   chip.cut_power()
   third = boot(edit chip, roster, policy)
@@ -201,6 +205,7 @@ pub fn hung_task_is_named(
   earlier: [Step],
   hung: Task,
   later: [Step],
+  cuts: [Size],
 ) -> Bool {
   require not roster.essential.is_empty(), not later.has(:check_in(hung))
 
@@ -214,6 +219,7 @@ pub fn hung_task_is_named(
   run(edit first, edit chip, later)
   if chip.is_running { return true }
 
+  _ = try_boots(edit chip, roster, policy, cuts)
   blame = boot(edit chip, roster, policy).blame
   prove blame == saved_record(first).suspects
   blame.missing.has(hung) and blame.running.has(hung)

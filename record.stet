@@ -67,7 +67,11 @@ pub fn save_blame(blame: Blame) { save(blame_address, blame.pack()) }
 pub fn save_history(history: History) { save(history_address, history.pack()) }
 pub fn save_mark(mark: Mark) { Board.store(history_address, word_of(mark)) }
 
-fn word_of(mark: Mark) -> u64 { ~seal(history_address, u32(Int(mark))) }
+fn word_of(mark: Mark) -> u64 { mark_words[Int(mark)] }
+
+// These are sealed words with every bit flipped, so they're far from each other and from any
+// history.
+const mark_words = [~seal(history_address, 0), ~seal(history_address, 1), ~seal(history_address, 2)]
 
 fn save(address: Address, payload: u32) { Board.store(address, seal(address, payload)) }
 
@@ -79,6 +83,11 @@ pub fn decode(words: [u64; retained_words]) -> Found {
   }
 
   claim if result is :intact(record) { holds(words, record) }
+
+  // A mark decides the matter, whatever the other words hold.
+  claim if has_mark(words, :damage) { result == :damaged }
+  claim if has_mark(words, :damage_and_failure) { result == :damaged_after_failure }
+  claim if has_mark(words, :first_boot) { result == :blank }
 
   bad = without_record(words)
   suspects = unseal(suspects_address, words[suspects_address]) else return bad

@@ -1,0 +1,90 @@
+// The laws about power cuts in the middle of a boot.
+
+part of proved
+
+// A chip whose power is cut just before some write.
+type FailingChip { chip: Chip, writes_left: Size }
+
+fn FailingChip.spend_write(edit self) {
+  if @writes_left == 0 { @chip.cut_power() } else { @writes_left -= 1 }
+}
+
+FailingChip is Board {
+  fn feed_window(self) -> Window { @chip.window }
+  fn elapsed_ticks(self) -> Ticks { @chip.elapsed }
+  fn reset_cause(self) -> ResetCause { @chip.cause }
+  fn load(self, address: Address) -> u64 { @chip.memory[address] }
+
+  fn feed(edit self) {
+    with Board = edit @chip { Board.feed() }
+  }
+
+  fn clear_reset_cause(edit self) {
+    @spend_write()
+    with Board = edit @chip { Board.clear_reset_cause() }
+  }
+
+  fn store(edit self, address: Address, word: u64) {
+    @spend_write()
+    with Board = edit @chip { Board.store(address, word) }
+  }
+}
+
+// Starts a boot whose power lasts for this many writes. Returns true if that was all of them.
+fn try_boot(edit chip: Chip, roster: Roster, policy: Policy, writes: Size) -> Bool {
+  spec before = next_outcome(old chip, roster, policy)
+
+  claim fails == roster.essential.is_empty()
+  claim if succeeds { result == (writes >= 5) }
+  claim if succeeds { is_kept(before, next_outcome(chip, roster, policy), result) }
+
+  chip.restart()
+  var failing = FailingChip { chip, writes_left: writes }
+  with Board = edit failing { _ = Supervisor.boot(roster, policy) }
+  chip = failing.chip
+  chip.is_running
+}
+
+// Starts a boot for each number of writes. Returns true if any of them finished.
+fn try_boots(edit chip: Chip, roster: Roster, policy: Policy, cuts: [Size]) -> Bool {
+  require not roster.essential.is_empty()
+
+  spec before = next_outcome(old chip, roster, policy)
+
+  claim succeeds and is_kept(before, next_outcome(chip, roster, policy), result)
+  claim if succeeds { result == cuts.any(writes => writes >= 5) }
+
+  var has_finished = false
+  for at, writes in cuts {
+    invariant is_kept(before, next_outcome(chip, roster, policy), has_finished)
+    invariant has_finished == cuts[..at].any(done => done >= 5)
+
+    if try_boot(edit chip, roster, policy, writes) { has_finished = true }
+  }
+
+  has_finished
+}
+
+spec fn is_kept(before: Outcome, later: Outcome, has_finished: Bool) -> Bool {
+  later.blame == before.blame
+    and later.history == before.history
+    and later.found_damage == (before.found_damage and not has_finished)
+}
+
+// Whatever is in the memory, and however many boots are cut short at whichever writes, the next one
+// reports what the first would have. So a failure is counted once, its blame is kept, and a damaged
+// record stays condemned. The damage is reported until some boot has made all of its writes.
+pub fn cuts_change_no_boot(edit chip: Chip, roster: Roster, policy: Policy, cuts: [Size]) -> Bool {
+  require not roster.essential.is_empty()
+
+  claim succeeds and result
+
+  var spare = copy chip
+  uncut = boot(edit spare, roster, policy)
+  has_finished = try_boots(edit chip, roster, policy, cuts)
+  last = boot(edit chip, roster, policy)
+  last.blame == uncut.blame
+    and last.failures == uncut.failures
+    and last.strikes == uncut.strikes
+    and last.found_damage == (uncut.found_damage and not has_finished)
+}
