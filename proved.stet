@@ -149,7 +149,7 @@ fn run(edit supervisor: Supervisor, edit chip: Chip, steps: [Step]) {
   proved require chip.is_running and is_saved(supervisor, chip)
 
   claim is_saved(supervisor, chip) and supervisor.failures == old supervisor.failures
-  claim chip.is_running or chip.cause == :too_late
+  claim chip.cause == if chip.is_running { old chip.cause } else { :too_late }
   claim every task: Task {
     if (old supervisor.running).has(task) and not steps.has(:check_in(task)) {
       supervisor.running.has(task)
@@ -157,7 +157,7 @@ fn run(edit supervisor: Supervisor, edit chip: Chip, steps: [Step]) {
   }
 
   for step in steps {
-    invariant chip.is_running and is_saved(supervisor, chip)
+    invariant chip.is_running and chip.cause == old chip.cause and is_saved(supervisor, chip)
 
     take_step(edit supervisor, edit chip, step)
     if not chip.is_running { return }
@@ -237,6 +237,48 @@ pub fn damage_is_not_trusted(edit chip: Chip, roster: Roster, policy: Policy) ->
   if record.decode(chip.memory) is :intact(_) or (is_new and not has_failed) { return true }
 
   has_started_again(boot(edit chip, roster, policy), has_failed)
+}
+
+// Runs any firmware until a reset or a power cut, and then damages any one byte of the record. The
+// next boot finds that and uses none of the record, even if earlier tries were cut short.
+pub fn damaged_byte_is_not_trusted(
+  edit chip: Chip,
+  roster: Roster,
+  policy: Policy,
+  steps: [Step],
+  damage: ByteDamage,
+  cuts: [Size],
+) -> Bool {
+  require not roster.essential.is_empty()
+
+  claim succeeds and result
+
+  var first = boot(edit chip, roster, policy)
+  run(edit first, edit chip, steps)
+  has_failed = not chip.is_running
+
+  spec saved = chip.memory
+  chip.damage(damage.address, u64(damage.flips) << (8 * damage.at))
+  proof one_byte_differs(saved[damage.address], damage.flips, damage.at)
+  proof record.damaged_byte_is_reported(
+    saved,
+    saved_record(first),
+    chip.memory,
+    damage.address,
+    damage.at,
+  )
+
+  // A boot that finishes reports the damage itself, and is covered by the cuts before it.
+  if try_boots(edit chip, roster, policy, cuts) { return true }
+  has_started_again(boot(edit chip, roster, policy), has_failed)
+}
+
+pub data ByteDamage { address: Address, at: Int, flips: u8 } where 0 <= at < 8 and flips != 0
+
+proof fn one_byte_differs(word: u64, flips: u8, at: Int) {
+  require 0 <= at < 8, flips != 0
+
+  claim record.differ_in_byte(word ^ (u64(flips) << (8 * at)), word, at) by bits
 }
 
 fn has_started_again(supervisor: Supervisor, has_failed: Bool) -> Bool {

@@ -170,7 +170,40 @@ pub proof fn damaged_byte_is_found(
   damaged_word_is_found(words[address], address, payload, at)
 }
 
-spec fn differ_in_byte(a: u64, b: u64, at: Int) -> Bool {
+// Nor can one damaged byte make a saved record look like new memory, or like a mark.
+pub proof fn damaged_byte_is_reported(
+  saved: [u64; retained_words],
+  record: Record,
+  words: [u64; retained_words],
+  address: Address,
+  at: Int,
+) {
+  require holds(saved, record), differ_in_byte(words[address], saved[address], at)
+  require every other in 0..retained_words { other == address or words[other] == saved[other] }
+
+  claim decode(words) == :damaged
+
+  prove decode(saved) == :intact(record)
+  prove saved[suspects_address] != 0 and saved[blame_address] != 0
+
+  if address == suspects_address {
+    damaged_byte_is_found(words, address, record.suspects.pack(), at)
+  } else if address == blame_address {
+    damaged_byte_is_found(words, address, record.blame.pack(), at)
+  } else {
+    damaged_byte_is_found(words, address, record.history.pack(), at)
+    damaged_history_is_no_mark(words[address], record.history.pack(), at)
+  }
+}
+
+proof fn damaged_history_is_no_mark(word: u64, payload: u32, at: Int) {
+  require differ_in_byte(word, seal(history_address, payload), at)
+
+  claim word != word_of(:damage_and_failure) by bits
+  claim word != word_of(:first_boot) by bits
+}
+
+pub spec fn differ_in_byte(a: u64, b: u64, at: Int) -> Bool {
   0 <= at < 8 and a != b and (a ^ b) & ~(u64(0xff) << (8 * at)) == 0
 }
 
