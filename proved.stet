@@ -1,14 +1,14 @@
 // Laws about whole runs of the real supervisor on the simulated chip. This file is only here for
 // its proofs, and the package's users can't import it.
 
-part proofs/cuts
+part proofs/cuts, proofs/safe_mode
 
 import ./board { Address, Board, ResetCause, Ticks, Window }
 import ./chip { Chip }
 import ./record { Blame, History, Record }
 import ./recovery { Outcome }
 import ./roster { Roster, Task }
-import ./watchdog { Policy, Supervisor }
+import ./watchdog { Policy, Strikes, Supervisor }
 
 // Firmware is any sequence of these.
 pub type Step = begin(Task) | check_in(Task) | poll | tick

@@ -32,7 +32,7 @@ pub unique type Supervisor {
   // How many of those haven't been forgiven.
   pub readonly strikes: Strikes,
   // Progress toward the healthy stretch that forgives them.
-  healthy_ticks: Ticks = 0,
+  internal readonly healthy_ticks: Ticks = 0,
   // The tasks that haven't checked in during this round.
   pub readonly waiting: TaskSet,
   // The tasks that have begun some work, and haven't checked in since.
@@ -111,7 +111,11 @@ pub fn Supervisor.boot(take roster: Roster, policy: Policy = Policy {}) -> Super
   supervisor
 }
 
-pub fn Supervisor.mode(self) -> Mode { recovery.mode_after(@strikes, @policy) }
+pub fn Supervisor.mode(self) -> Mode {
+  claim (result == :safe) == (@strikes >= @policy.strike_limit)
+
+  recovery.mode_after(@strikes, @policy)
+}
 
 // The tasks that run in the current mode. Only these have to check in.
 pub fn Supervisor.active(self) -> TaskSet { @allowed }
