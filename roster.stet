@@ -85,16 +85,30 @@ pub type Roster {
   pub readonly essential: TaskSet = TaskSet {},
 } where names.size <= max_tasks
   claim @essential.bits & ~@everyone.bits == 0
+  claim Int(@everyone.bits) == (1 << @names.size) - 1
 
 pub fn Roster.new() -> Roster { Roster {} }
 
 pub fn Roster.register(edit self, name: Str, role: Role) -> Task fails RosterError {
+  claim fails == (old @names.size == max_tasks or (old @names).any(taken => taken == name))
+  claim if fails { identical(self, old self) }
+
+  // The task is new, so no other can check in for it. It has the name and the role that it was
+  // given.
+  claim if succeeds { @everyone.has(result) and not (old @everyone).has(result) }
+  claim if succeeds { @essential.has(result) == (role == :essential) }
   claim if succeeds {
-    @everyone.has(result) and (role == :optional or @essential.has(result))
+    result.index == old @names.size and @names == old @names + [name]
   }
 
-  claim every task: Task {
-    if (old @everyone).has(task) { @everyone.has(task) }
+  // The other tasks stay as they were.
+  claim if succeeds {
+    every other: Task {
+      if other != result {
+        @everyone.has(other) == (old @everyone).has(other)
+          and @essential.has(other) == (old @essential).has(other)
+      }
+    }
   }
 
   if @names.size == max_tasks { fail :too_many_tasks }
@@ -109,8 +123,17 @@ pub fn Roster.register(edit self, name: Str, role: Role) -> Task fails RosterErr
 
 // Returns the tasks' names, in the order that they were registered.
 pub fn Roster.names_of(self, tasks: TaskSet) -> List<Text> {
+  spec indexes = range_list(0, @names.size).filter(index => (tasks.bits >> index) & 1 == 1)
+
+  claim result == indexes.map(index => @names[index])
+
   var found = List<Text>()
   for index, name in @names {
+    invariant found == range_list(0, index)
+      .filter(done => (tasks.bits >> done) & 1 == 1)
+      .map(done => @names[done])
+
+    prove tasks.has(Task.at(index)) == ((tasks.bits >> index) & 1 == 1)
     if tasks.has(Task.at(index)) { found.push(name) }
   }
 
