@@ -7,8 +7,9 @@ must only panic explicitly
 import ./board { Board, Ticks, Window }
 import ./chip { Chip }
 import ./heat { Temperature, Trend }
+import ./record
 import ./roster { Role, Roster, Task }
-import ./watchdog { Supervisor }
+import ./watchdog { Policy, Supervisor }
 
 pub const second = 20
 pub const hour = 3600 * second
@@ -79,6 +80,17 @@ pub type Incubator {
 } where now >= 0
   claim @chip.is_running and @chip.window == window
   claim @supervisor.roster.essential.has(task_of(:thermostat))
+  claim @supervisor.roster.everyone == staff.roster.everyone
+  claim @supervisor.roster.essential == staff.roster.essential
+  claim @supervisor.policy == Policy {}
+  claim @supervisor.is_saved_in(@chip.memory) and @chip.cause == :power_on
+
+  // A job that has hung is still running.
+  claim if @volatile.is_frozen { not @supervisor.running.is_empty() }
+  claim every job: Job {
+    if @volatile.is_stalled[Int(job)] { @supervisor.running.has(task_of(job)) }
+  }
+
   claim if @chip.elapsed < @quiet.until {
     @quiet.trend == heat.trend_at(@temperature, @volatile.is_heater_on)
   }
@@ -126,6 +138,20 @@ fn register(edit roster: Roster, job: Job) -> Task {
 }
 
 fn boot(edit chip: Chip) -> Supervisor {
+  claim result.is_saved_in(chip.memory) and chip.cause == :power_on
+  claim chip.is_running and chip.elapsed == 0 and chip.window == old chip.window
+  claim result.policy == Policy {}
+    and result.running.is_empty()
+    and result.waiting == result.active()
+  claim result.roster.everyone == staff.roster.everyone
+    and result.roster.essential == staff.roster.essential
+  claim if record.decode(old chip.memory) is :intact(saved)
+      and not saved.history.is_counted
+      and old chip.cause == :too_late {
+    result.failures == min(saved.history.failures + 1, record.max_failures)
+      and result.strikes == min(saved.history.strikes + 1, 3)
+  }
+
   chip.restart()
   with Board = edit chip {
     Supervisor.boot(staff.roster) catch _ { panic("the thermostat is essential") }
@@ -136,6 +162,8 @@ pub fn Incubator.is_heater_on(self) -> Bool { @volatile.is_heater_on }
 
 // Lets one tick pass. Returns true if the watchdog reset the machine, which has then booted again.
 pub inline fn Incubator.tick(edit self, fault: Fault? = none) -> Bool {
+  claim is_counted(old @supervisor, @supervisor, result)
+
   if @chip.elapsed >= @quiet.until or fault is not none { return @full_tick(fault) }
 
   @now += 1
@@ -156,7 +184,15 @@ pub inline fn Incubator.tick(edit self, fault: Fault? = none) -> Bool {
   false
 }
 
+// Each reset is counted once, and the third failure that hasn't been forgiven brings safe mode.
+spec fn is_counted(before: Supervisor, after: Supervisor, has_reset: Bool) -> Bool {
+  after.failures == min(before.failures + Int(has_reset), record.max_failures)
+    and (not has_reset or (after.mode() == :safe) == (before.strikes >= 2))
+}
+
 fn Incubator.full_tick(edit self, fault: Fault?) -> Bool {
+  claim is_counted(old @supervisor, @supervisor, result)
+
   @quiet.until = 0
   @now += 1
   if @now % slot == 0 {
@@ -165,18 +201,37 @@ fn Incubator.full_tick(edit self, fault: Fault?) -> Bool {
     @run_if_due(:display, fault)
   }
 
+  @poll()
+  if @pass_time() { return true }
+
+  // A task that's still running has hung.
+  if fault is none and @supervisor.running.is_empty() { @quiet = @quiet_ahead() }
+  false
+}
+
+inline fn Incubator.poll(edit self) {
+  proved require @quiet.until == 0
+
+  claim @supervisor.failures == old @supervisor.failures
+  claim @chip.elapsed == 0
+    or (@chip.elapsed == old @chip.elapsed and @supervisor.strikes == old @supervisor.strikes)
+
   prove @supervisor.active().has(task_of(:thermostat))
   if not @volatile.is_frozen {
     with Board = edit @chip { @supervisor.poll() }
   }
+}
+
+// Returns true if the watchdog reset the machine, which has then booted again.
+inline fn Incubator.pass_time(edit self) -> Bool {
+  proved require @quiet.until == 0
+
+  claim result == (old @chip.elapsed == window.closes)
+  claim is_counted(old @supervisor, @supervisor, result)
 
   @temperature = heat.after_tick(@temperature, @volatile.is_heater_on)
   @chip.tick()
-  if @chip.is_running {
-    // A task that's still running has hung.
-    if fault is none and @supervisor.running.is_empty() { @quiet = @quiet_ahead() }
-    return false
-  }
+  if @chip.is_running { return false }
 
   @volatile = Volatile {}
   @supervisor = boot(edit @chip)
@@ -206,6 +261,10 @@ inline fn Incubator.quiet_ahead(self) -> Quiet {
 
 inline fn Incubator.run_if_due(edit self, job: Job, fault: Fault?) {
   proved require @quiet.until == 0
+
+  claim @supervisor.failures == old @supervisor.failures
+    and @supervisor.strikes == old @supervisor.strikes
+  claim @chip.elapsed == old @chip.elapsed
 
   if @now % job.period != 0 or @volatile.is_frozen or @volatile.is_stalled[Int(job)] { return }
   task = task_of(job)

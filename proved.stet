@@ -5,7 +5,7 @@ part proofs/cuts, proofs/safe_mode
 
 import ./board { Address, Board, ResetCause, Ticks, Window }
 import ./chip { Chip }
-import ./record { Blame, History, Record }
+import ./record { Blame }
 import ./recovery { Outcome }
 import ./roster { Roster, Task }
 import ./watchdog { Policy, Strikes, Supervisor }
@@ -128,21 +128,7 @@ spec fn reports(supervisor: Supervisor, outcome: Outcome) -> Bool {
     and supervisor.strikes == outcome.history.strikes
 }
 
-// The record is up to date.
-spec fn is_saved(supervisor: Supervisor, chip: Chip) -> Bool {
-  record.holds(chip.memory, saved_record(supervisor))
-}
-
-spec fn saved_record(supervisor: Supervisor) -> Record {
-  Record {
-    suspects: Blame {
-      missing: supervisor.waiting.union(supervisor.running),
-      running: supervisor.running,
-    },
-    blame: supervisor.blame,
-    history: History { failures: supervisor.failures, strikes: supervisor.strikes },
-  }
-}
+spec fn is_saved(supervisor: Supervisor, chip: Chip) -> Bool { supervisor.is_saved_in(chip.memory) }
 
 // Takes steps until they run out or the chip resets.
 fn run(edit supervisor: Supervisor, edit chip: Chip, steps: [Step]) {
@@ -221,7 +207,7 @@ pub fn hung_task_is_named(
 
   _ = try_boots(edit chip, roster, policy, cuts)
   blame = boot(edit chip, roster, policy).blame
-  prove blame == saved_record(first).suspects
+  prove blame == first.saved_record().suspects
   blame.missing.has(hung) and blame.running.has(hung)
 }
 
@@ -262,7 +248,7 @@ pub fn damaged_byte_is_not_trusted(
   proof one_byte_differs(saved[damage.address], damage.flips, damage.at)
   proof record.damaged_byte_is_reported(
     saved,
-    saved_record(first),
+    first.saved_record(),
     chip.memory,
     damage.address,
     damage.at,

@@ -6,8 +6,8 @@ pub module
 
 must not panic
 
-import ./board { Board, ResetCause, Ticks }
-import ./record { History }
+import ./board { Board, ResetCause, Ticks, retained_words }
+import ./record { History, Record }
 import ./recovery
 import ./roster { Roster, Task, TaskSet }
 
@@ -223,6 +223,19 @@ inline fn Supervisor.count_healthy(edit self, ticks: Ticks) {
   @allowed = active_in(recovery.mode_after(@strikes, @policy), @roster)
   @all_awaited = word_of(@allowed, TaskSet {})
   record.save_history(History { failures: @failures, strikes: @strikes })
+}
+
+// Whether the record in this memory is up to date.
+internal spec fn Supervisor.is_saved_in(self, memory: [u64; retained_words]) -> Bool {
+  record.holds(memory, @saved_record())
+}
+
+internal spec fn Supervisor.saved_record(self) -> Record {
+  Record {
+    suspects: Blame { missing: @waiting.union(@running), running: @running },
+    blame: @blame,
+    history: History { failures: @failures, strikes: @strikes },
+  }
 }
 
 fn word_of(waiting: TaskSet, running: TaskSet) -> u64 {
