@@ -55,6 +55,22 @@ internal fn Trend.may_switch(
   if is_heater_on { furthest >= rest_from } else { furthest < heat_below }
 }
 
+// If it can't switch the heater within some ticks, it can't within fewer.
+internal proof fn fewer_ticks_switch_less(
+  temperature: Temperature,
+  is_heater_on: Bool,
+  ticks: u8,
+  fewer: u8,
+) {
+  require fewer <= ticks
+
+  spec trend = trend_at(temperature, is_heater_on)
+
+  claim if trend.may_switch(temperature, is_heater_on, fewer) {
+    trend.may_switch(temperature, is_heater_on, ticks)
+  }
+}
+
 pub fn should_heat(temperature: Temperature, is_heater_on: Bool) -> Bool {
   temperature < if is_heater_on { rest_from } else { heat_below }
 }

@@ -65,6 +65,33 @@ type Quiet {
   trend: Trend = Trend {},
 }
 
+// Why each tick that's left in the run is quiet.
+spec fn Quiet.is_sound(
+  self,
+  now: Int,
+  elapsed: Ticks,
+  supervisor: Supervisor,
+  temperature: Temperature,
+  is_heater_on: Bool,
+) -> Bool {
+  left = Int(@until) - Int(elapsed)
+  waiting = supervisor.waiting
+  furthest = temperature + left * @trend.change
+  is_thermostat_idle = not waiting.has(task_of(:thermostat))
+    and if is_heater_on { furthest < heat.rest_from } else { furthest >= heat.heat_below }
+  is_display_on = supervisor.active().has(task_of(:display))
+
+  supervisor.running.is_empty()
+    and (not waiting.is_empty() or @until <= window.opens)
+    and (left <= gap_to(:thermostat, now) or is_thermostat_idle)
+    and left <= gap_to(:turner, now)
+    and (left <= gap_to(:display, now) or not waiting.has(task_of(:display)))
+    and Int(@next_display)
+      == if is_display_on { elapsed + gap_to(:display, now) } else { Int(@until) }
+}
+
+spec fn gap_to(job: Job, now: Int) -> Int { job.period - 1 - now % job.period }
+
 pub type Incubator {
   pub readonly chip: Chip,
   pub readonly supervisor: Supervisor,
@@ -93,6 +120,7 @@ pub type Incubator {
 
   claim if @chip.elapsed < @quiet.until {
     @quiet.trend == heat.trend_at(@temperature, @volatile.is_heater_on)
+      and @quiet.is_sound(@now, @chip.elapsed, @supervisor, @temperature, @volatile.is_heater_on)
   }
 
   // No hang cooks the eggs.
@@ -240,6 +268,13 @@ inline fn Incubator.pass_time(edit self) -> Bool {
 
 // The quiet ticks that come next, if no job has hung.
 inline fn Incubator.quiet_ahead(self) -> Quiet {
+  proved require @supervisor.running.is_empty()
+
+  claim result.trend == heat.trend_at(@temperature, @volatile.is_heater_on)
+  claim if @chip.elapsed < result.until {
+    result.is_sound(@now, @chip.elapsed, @supervisor, @temperature, @volatile.is_heater_on)
+  }
+
   gap = gaps[@now % cycle]
   waiting = @supervisor.waiting
   trend = heat.trend_at(@temperature, @volatile.is_heater_on)
@@ -247,6 +282,7 @@ inline fn Incubator.quiet_ahead(self) -> Quiet {
   // The turner runs so seldom that it always gets a full tick.
   var ticks = gap[Int(Job.turner)]
   if waiting.has(task_of(:display)) { ticks = min(ticks, gap[Int(Job.display)]) }
+  spec horizon = ticks
   if waiting.has(task_of(:thermostat))
       or trend.may_switch(@temperature, @volatile.is_heater_on, ticks) {
     ticks = min(ticks, gap[Int(Job.thermostat)])
@@ -254,6 +290,15 @@ inline fn Incubator.quiet_ahead(self) -> Quiet {
 
   // The poll's next feed ends the run, and so would a reset.
   until = min(@chip.elapsed + ticks, if waiting.is_empty() { window.opens } else { window.closes })
+  proof if @chip.elapsed < until {
+    heat.fewer_ticks_switch_less(
+      @temperature,
+      @volatile.is_heater_on,
+      horizon,
+      u8(until - @chip.elapsed),
+    )
+  }
+
   is_display_on = @supervisor.active().has(task_of(:display))
   next_display = if is_display_on { @chip.elapsed + gap[Int(Job.display)] } else { until }
   Quiet { until, next_display, trend }
