@@ -4,6 +4,8 @@ pub module
 
 must only panic explicitly
 
+part proofs/short_path
+
 import ./board { Board, Ticks, Window }
 import ./chip { Chip }
 import ./heat { Temperature, Trend }
@@ -220,8 +222,10 @@ spec fn is_counted(before: Supervisor, after: Supervisor, has_reset: Bool) -> Bo
 
 fn Incubator.full_tick(edit self, fault: Fault?) -> Bool {
   claim is_counted(old @supervisor, @supervisor, result)
+  claim if fault is none and (old self).is_idle() { not result and @has_idled(old self) }
 
-  @quiet.until = 0
+  // All of the old plan goes, so nothing below can depend on it.
+  @quiet = Quiet {}
   @now += 1
   if @now % slot == 0 {
     @run_if_due(:thermostat, fault)
@@ -243,6 +247,9 @@ inline fn Incubator.poll(edit self) {
   claim @supervisor.failures == old @supervisor.failures
   claim @chip.elapsed == 0
     or (@chip.elapsed == old @chip.elapsed and @supervisor.strikes == old @supervisor.strikes)
+  claim if not (old @supervisor.waiting).is_empty() or old @chip.elapsed < window.opens {
+    identical(@supervisor, old @supervisor) and identical(@chip, old @chip)
+  }
 
   prove @supervisor.active().has(task_of(:thermostat))
   if not @volatile.is_frozen {
@@ -256,6 +263,13 @@ inline fn Incubator.pass_time(edit self) -> Bool {
 
   claim result == (old @chip.elapsed == window.closes)
   claim is_counted(old @supervisor, @supervisor, result)
+  claim @temperature == heat.after_tick(old @temperature, old @volatile.is_heater_on)
+  claim if not result {
+    identical(@supervisor, old @supervisor)
+      and @volatile == old @volatile
+      and @chip.memory == old @chip.memory
+      and @chip.elapsed == old @chip.elapsed + 1
+  }
 
   @temperature = heat.after_tick(@temperature, @volatile.is_heater_on)
   @chip.tick()
@@ -304,12 +318,49 @@ inline fn Incubator.quiet_ahead(self) -> Quiet {
   Quiet { until, next_display, trend }
 }
 
+spec fn Incubator.may_run(self, job: Job) -> Bool {
+  @now % job.period == 0
+    and not @volatile.is_frozen
+    and not @volatile.is_stalled[Int(job)]
+    and @supervisor.active().has(task_of(job))
+}
+
 inline fn Incubator.run_if_due(edit self, job: Job, fault: Fault?) {
   proved require @quiet.until == 0
 
   claim @supervisor.failures == old @supervisor.failures
     and @supervisor.strikes == old @supervisor.strikes
-  claim @chip.elapsed == old @chip.elapsed
+  claim @chip.elapsed == old @chip.elapsed and @supervisor.active() == (old @supervisor).active()
+
+  // A job changes only its own part of the incubator, and only when it's due and allowed to run.
+  spec runs = (old self).may_run(job)
+  spec works = runs and fault != :freeze(job) and fault != :stall(job)
+
+  claim @volatile.is_heater_on
+    == if works and job == :thermostat {
+      heat.should_heat(@temperature, old @volatile.is_heater_on)
+    } else {
+      old @volatile.is_heater_on
+    }
+
+  claim @displayed == if works and job == :display { @temperature } else { old @displayed }
+  claim if not runs or job != :turner {
+    @turns == old @turns and @turned_in_hour == old @turned_in_hour
+  }
+
+  claim if fault is none {
+    @volatile.is_frozen == old @volatile.is_frozen
+      and @volatile.is_stalled == old @volatile.is_stalled
+  }
+
+  // A second check-in in one round changes nothing.
+  spec is_repeat = fault is none
+    and (old @supervisor.running).is_empty()
+    and not (old @supervisor.waiting).has(task_of(job))
+
+  claim if not runs or is_repeat {
+    identical(@supervisor, old @supervisor) and identical(@chip, old @chip)
+  }
 
   if @now % job.period != 0 or @volatile.is_frozen or @volatile.is_stalled[Int(job)] { return }
   task = task_of(job)

@@ -1,10 +1,11 @@
 // Laws about whole runs of the real supervisor on the simulated chip. This file is only here for
 // its proofs, and the package's users can't import it.
 
-part proofs/cuts, proofs/safe_mode
+part proofs/cuts, proofs/hatch, proofs/safe_mode
 
 import ./board { Address, Board, ResetCause, Ticks, Window }
 import ./chip { Chip }
+import ./incubator { Fault, Incubator }
 import ./record { Blame }
 import ./recovery { Outcome }
 import ./roster { Roster, Task }

@@ -1,0 +1,69 @@
+// Compares the incubator's short path with a full tick.
+
+part of incubator
+
+// Whether they're the same in everything but their plans for a quiet run.
+internal spec fn Incubator.is_like(self, other: Incubator) -> Bool {
+  identical(@chip, other.chip)
+    and identical(@supervisor, other.supervisor)
+    and @volatile == other.volatile
+    and @now == other.now
+    and @temperature == other.temperature
+    and @displayed == other.displayed
+    and @turns == other.turns
+    and @turned_in_hour == other.turned_in_hour
+}
+
+// Gives one incubator its usual tick, and the other a full one. Returns true if they report the
+// same.
+internal fn tick_both(edit usual: Incubator, edit full: Incubator, fault: Fault?) -> Bool {
+  proved require usual.is_like(full)
+
+  claim result and usual.is_like(full)
+
+  if usual.chip.elapsed < usual.quiet.until and fault is none {
+    prove usual.is_idle() and full.is_idle()
+    return quiet_both(edit usual, edit full)
+  }
+
+  usual.tick(fault) == full.full_tick(fault)
+}
+
+fn quiet_both(edit usual: Incubator, edit full: Incubator) -> Bool {
+  proved require usual.is_like(full) and usual.chip.elapsed < usual.quiet.until and full.is_idle()
+
+  claim result and usual.is_like(full)
+
+  has_reset = usual.tick(none)
+  prove not has_reset and usual.has_idled(old usual)
+  has_reset == full.full_tick(none)
+}
+
+// Whether a full tick with no fault would find nothing to do but the display.
+spec fn Incubator.is_idle(self) -> Bool {
+  next = @now + 1
+  waiting = @supervisor.waiting
+  is_heater_right = heat.should_heat(@temperature, @volatile.is_heater_on) == @volatile.is_heater_on
+
+  @supervisor.running.is_empty()
+    and @chip.elapsed < if waiting.is_empty() { window.opens } else { window.closes }
+    and (next % Job.thermostat.period != 0
+      or (is_heater_right and not waiting.has(task_of(:thermostat))))
+    and next % Job.turner.period != 0
+    and (next % Job.display.period != 0 or not waiting.has(task_of(:display)))
+}
+
+// Whether just the clocks, the temperature and the display have moved on, by one tick.
+spec fn Incubator.has_idled(self, before: Incubator) -> Bool {
+  is_shown = @now % Job.display.period == 0 and @supervisor.active().has(task_of(:display))
+
+  @now == before.now + 1
+    and @chip.elapsed == before.chip.elapsed + 1
+    and @temperature == heat.after_tick(before.temperature, before.volatile.is_heater_on)
+    and @displayed == (if is_shown { before.temperature } else { before.displayed })
+    and @chip.memory == before.chip.memory
+    and identical(@supervisor, before.supervisor)
+    and @volatile == before.volatile
+    and @turns == before.turns
+    and @turned_in_hour == before.turned_in_hour
+}
