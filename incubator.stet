@@ -194,6 +194,11 @@ pub fn Incubator.is_heater_on(self) -> Bool { @volatile.is_heater_on }
 pub inline fn Incubator.tick(edit self, fault: Fault? = none) -> Bool {
   claim is_counted(old @supervisor, @supervisor, result)
 
+  // Safe mode neither turns the eggs nor updates the display.
+  claim if (old @supervisor).mode() == :safe {
+    @turns == old @turns and @displayed == old @displayed
+  }
+
   if @chip.elapsed >= @quiet.until or fault is not none { return @full_tick(fault) }
 
   @now += 1
@@ -222,6 +227,10 @@ spec fn is_counted(before: Supervisor, after: Supervisor, has_reset: Bool) -> Bo
 
 fn Incubator.full_tick(edit self, fault: Fault?) -> Bool {
   claim is_counted(old @supervisor, @supervisor, result)
+  claim if (old @supervisor).mode() == :safe {
+    @turns == old @turns and @displayed == old @displayed
+  }
+
   claim if fault is none and (old self).is_idle() { not result and @has_idled(old self) }
 
   // All of the old plan goes, so nothing below can depend on it.
