@@ -4,7 +4,7 @@ pub module
 
 must only panic explicitly
 
-part proofs/short_path
+part proofs/healthy, proofs/short_path
 
 import ./board { Board, Ticks, Window }
 import ./chip { Chip }
@@ -139,6 +139,8 @@ pub type Incubator {
 
 // Returns a new incubator at room temperature, which has just booted.
 pub fn Incubator.new() -> Incubator {
+  claim result.is_healthy()
+
   var chip = Chip(window)
   supervisor = boot(edit chip)
   Incubator { chip, supervisor }
@@ -199,6 +201,12 @@ pub inline fn Incubator.tick(edit self, fault: Fault? = none) -> Bool {
     @turns == old @turns and @displayed == old @displayed
   }
 
+  // A boot starts out healthy. It stays so, in either mode, until a fault reaches a job that runs.
+  claim if result { @is_healthy() }
+  claim if (old self).is_healthy() and not (old self).is_exposed_to(fault) {
+    not result and @is_healthy() and @has_regulated(old self)
+  }
+
   if @chip.elapsed >= @quiet.until or fault is not none { return @full_tick(fault) }
 
   @now += 1
@@ -231,23 +239,45 @@ fn Incubator.full_tick(edit self, fault: Fault?) -> Bool {
     @turns == old @turns and @displayed == old @displayed
   }
 
+  claim if result { @is_healthy() }
+  spec is_spared = (old self).is_healthy() and not (old self).is_exposed_to(fault)
+
+  claim if is_spared { not result and @has_regulated(old self) }
+  claim if is_spared { @is_healthy() }
   claim if fault is none and (old self).is_idle() { not result and @has_idled(old self) }
 
   // All of the old plan goes, so nothing below can depend on it.
   @quiet = Quiet {}
   @now += 1
-  if @now % slot == 0 {
-    @run_if_due(:thermostat, fault)
-    @run_if_due(:turner, fault)
-    @run_if_due(:display, fault)
-  }
-
+  @run_jobs(fault)
+  proof only_jobs_are_awaited(@supervisor)
   @poll()
   if @pass_time() { return true }
 
   // A task that's still running has hung.
   if fault is none and @supervisor.running.is_empty() { @quiet = @quiet_ahead() }
   false
+}
+
+inline fn Incubator.run_jobs(edit self, fault: Fault?) {
+  proved require @quiet.until == 0
+
+  claim @chip.elapsed == old @chip.elapsed
+
+  spec is_spared = (old @supervisor.running).is_empty() and not (old self).is_exposed_to(fault)
+
+  claim if is_spared { @supervisor.running.is_empty() }
+  claim if is_spared { @has_had_turn(:thermostat, old self) }
+  claim if is_spared { @has_had_turn(:turner, old self) }
+  claim if is_spared { @has_had_turn(:display, old self) }
+  claim if is_spared {
+    @volatile.is_heater_on == heater_after(@now, @temperature, old @volatile.is_heater_on)
+  }
+
+  if @now % slot != 0 { return }
+  @run_if_due(:thermostat, fault)
+  @run_if_due(:turner, fault)
+  @run_if_due(:display, fault)
 }
 
 inline fn Incubator.poll(edit self) {
@@ -258,6 +288,13 @@ inline fn Incubator.poll(edit self) {
     or (@chip.elapsed == old @chip.elapsed and @supervisor.strikes == old @supervisor.strikes)
   claim if not (old @supervisor.waiting).is_empty() or old @chip.elapsed < window.opens {
     identical(@supervisor, old @supervisor) and identical(@chip, old @chip)
+  }
+
+  claim @supervisor.running == old @supervisor.running
+  claim if (old @supervisor.waiting).is_empty()
+      and old @chip.elapsed >= window.opens
+      and not @volatile.is_frozen {
+    @chip.elapsed == 0
   }
 
   prove @supervisor.active().has(task_of(:thermostat))
@@ -273,6 +310,7 @@ inline fn Incubator.pass_time(edit self) -> Bool {
   claim result == (old @chip.elapsed == window.closes)
   claim is_counted(old @supervisor, @supervisor, result)
   claim @temperature == heat.after_tick(old @temperature, old @volatile.is_heater_on)
+  claim if result { @is_healthy() }
   claim if not result {
     identical(@supervisor, old @supervisor)
       and @volatile == old @volatile
@@ -360,6 +398,14 @@ inline fn Incubator.run_if_due(edit self, job: Job, fault: Fault?) {
   claim if fault is none {
     @volatile.is_frozen == old @volatile.is_frozen
       and @volatile.is_stalled == old @volatile.is_stalled
+  }
+
+  // One that doesn't hang checks in.
+  claim if (old @supervisor.running).is_empty() and (works or not runs) {
+    @supervisor.running.is_empty() and every other: Job {
+      @supervisor.waiting.has(task_of(other))
+        == ((old @supervisor.waiting).has(task_of(other)) and not (runs and other == job))
+    }
   }
 
   // A second check-in in one round changes nothing.

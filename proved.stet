@@ -5,6 +5,7 @@ part proofs/cuts, proofs/hatch, proofs/safe_mode
 
 import ./board { Address, Board, ResetCause, Ticks, Window }
 import ./chip { Chip }
+import ./heat
 import ./incubator { Fault, Incubator }
 import ./record { Blame }
 import ./recovery { Outcome }
