@@ -51,22 +51,32 @@ test "damage to any one word is found" (record: Record, address: Address, flips:
   expect (decode(words) == :damaged) == (flips != 0)
 }
 
-// A CRC is linear, so which flips it finds doesn't depend on the data.
-test "every way of flipping up to four bits of a word is found" {
-  word = seal(history_address, 0x1234_5678)
-  var missed = 0
+// Counts the ways of flipping up to four bits of a word that leave one which passes as a history.
+fn histories_near(word: u64) -> Int {
+  var passed = 0
   for a in 0..64 {
     for b in 0..=a {
       for c in 0..=b {
         for d in 0..=c {
           flips = (u64(1) << a) | (u64(1) << b) | (u64(1) << c) | (u64(1) << d)
-          if unseal(history_address, word ^ flips) is not none { missed += 1 }
+          if unseal(history_address, word ^ flips) is not none { passed += 1 }
         }
       }
     }
   }
 
-  expect missed == 0
+  passed
+}
+
+// A CRC is linear, so which flips it finds doesn't depend on the data.
+test "every way of flipping up to four bits of a word is found" {
+  expect histories_near(seal(history_address, 0x1234_5678)) == 0
+}
+
+test "flipping up to four bits never turns a history into a mark, or a mark into anything else" {
+  mark = each(Mark.all)
+  expect histories_near(word_of(mark)) == 0
+  expect Mark.all.all(other => other == mark or (word_of(other) ^ word_of(mark)).count_ones() > 4)
 }
 
 test "a word that's stuck at all zeros or all ones is found" (record: Record) {
