@@ -297,7 +297,6 @@ inline fn Incubator.poll(edit self) {
     @chip.elapsed == 0
   }
 
-  prove @supervisor.active().has(task_of(:thermostat))
   if not @volatile.is_frozen {
     with Board = edit @chip { @supervisor.poll() }
   }

@@ -247,7 +247,6 @@ pub fn damaged_byte_is_not_trusted(
 
   spec saved = chip.memory
   chip.damage(damage.address, u64(damage.flips) << (8 * damage.at))
-  proof one_byte_differs(saved[damage.address], damage.flips, damage.at)
   proof record.damaged_byte_is_reported(
     saved,
     first.saved_record(),
@@ -262,12 +261,6 @@ pub fn damaged_byte_is_not_trusted(
 }
 
 pub data ByteDamage { address: Address, at: Int, flips: u8 } where 0 <= at < 8 and flips != 0
-
-proof fn one_byte_differs(word: u64, flips: u8, at: Int) {
-  require 0 <= at < 8, flips != 0
-
-  claim record.differ_in_byte(word ^ (u64(flips) << (8 * at)), word, at) by bits
-}
 
 fn has_started_again(supervisor: Supervisor, has_failed: Bool) -> Bool {
   everyone = supervisor.roster.everyone

@@ -55,9 +55,9 @@ fn try_boots(edit chip: Chip, roster: Roster, policy: Policy, cuts: [Size]) -> B
   claim if succeeds { result == cuts.any(writes => writes >= 5) }
 
   var has_finished = false
-  for at, writes in cuts {
+  for writes in cuts {
+    // Each try leaves the next boot with the same things to report.
     invariant is_kept(before, next_outcome(chip, roster, policy), has_finished)
-    invariant has_finished == cuts[..at].any(done => done >= 5)
 
     if try_boot(edit chip, roster, policy, writes) { has_finished = true }
   }

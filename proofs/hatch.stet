@@ -33,6 +33,7 @@ pub fn healthy_incubator_holds_its_temperature(earlier: [Fault?], later: [Fault?
   if not has_booted { return true }
   floor = min(machine.temperature, heat.heat_below) - 10_000
   for fault in later {
+    // The fault never reaches a job that runs, so the health from the boot lasts.
     invariant machine.is_healthy()
 
     // The box loses less than 700 in a tick, and the thermostat looks at every tenth.

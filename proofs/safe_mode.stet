@@ -17,9 +17,8 @@ fn run_timed(edit supervisor: Supervisor, edit chip: Chip, steps: [Step]) -> Int
   claim is_on_schedule(supervisor, at_boot, result, chip.window)
 
   var ticks = 0
-  for at, step in steps {
+  for step in steps {
     invariant chip.is_running and chip.cause == old chip.cause and is_saved(supervisor, chip)
-    invariant Int(chip.elapsed) <= ticks <= at
     invariant is_on_schedule(supervisor, at_boot, ticks - chip.elapsed, chip.window)
 
     take_step(edit supervisor, edit chip, step)

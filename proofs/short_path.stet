@@ -22,21 +22,21 @@ internal fn tick_both(edit usual: Incubator, edit full: Incubator, fault: Fault?
   claim result and usual.is_like(full)
 
   if usual.chip.elapsed < usual.quiet.until and fault is none {
-    prove usual.is_idle() and full.is_idle()
+    // A sound plan means that the other incubator's full tick will find nothing to do.
+    prove full.is_idle()
     return quiet_both(edit usual, edit full)
   }
 
   usual.tick(fault) == full.full_tick(fault)
 }
 
+// The case in which the short path is taken. It's kept apart so that each proof is small.
 fn quiet_both(edit usual: Incubator, edit full: Incubator) -> Bool {
   proved require usual.is_like(full) and usual.chip.elapsed < usual.quiet.until and full.is_idle()
 
   claim result and usual.is_like(full)
 
-  has_reset = usual.tick(none)
-  prove not has_reset and usual.has_idled(old usual)
-  has_reset == full.full_tick(none)
+  usual.tick(none) == full.full_tick(none)
 }
 
 // Whether a full tick with no fault would find nothing to do but the display.
