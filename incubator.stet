@@ -230,6 +230,7 @@ pub inline fn Incubator.tick(edit self, fault: Fault? = none) -> Bool {
 // Each reset is counted once, and the third failure that hasn't been forgiven brings safe mode.
 spec fn is_counted(before: Supervisor, after: Supervisor, has_reset: Bool) -> Bool {
   after.failures == min(before.failures + Int(has_reset), record.max_failures)
+    and (not has_reset or after.strikes == min(before.strikes + 1, 3))
     and (not has_reset or (after.mode() == :safe) == (before.strikes >= 2))
 }
 
