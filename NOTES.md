@@ -12,7 +12,7 @@
 3. Tasks that keep to time never cause a reset.
 4. After a task hangs, the machine resets, and the next boot names that task among those missing and
    counts the failure exactly once.
-5. A damaged record is never trusted.
+5. A damaged record is never trusted, even if the power is cut while a boot replaces it.
 6. Repeated failures bring the incubator up in safe mode, where it only holds its temperature.
 7. No hang cooks the eggs.
 
@@ -24,8 +24,8 @@
   work, as when the supervisor was no longer polled.
 - After a damaged record, the count of failures starts again. If the watchdog caused that boot, the
   count is 1 and every task is named as missing.
-- A power cut during a boot loses nothing. The next boot reports the damage, the blame and the counts
-  that the one that was cut would have.
+- A power cut during a boot loses no failure and no blame. The next boot reports the damage too,
+  unless the cut came after the last write, when the record was already good again.
 - All-zero memory, or what a cut in the first boot leaves, is a first boot, unless the watchdog
   caused the boot. Then it's damage.
 - The count of failures stops at 134,217,727.

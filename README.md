@@ -45,6 +45,9 @@ A task *keeps to time* if it checks in at least once in every `closes` ticks. Pu
 
 For your own hardware, provide the `Board` port in board.stet. It needs a timer, a reset flag and 24 bytes of battery-backed memory.
 
+## Power cuts
+The power may be cut at any point in a boot. One that has no good record to start from first puts a *mark* in place of the counts, and writes the real counts last. Until then the record can't pass, and the mark tells the next boot what had been found: new memory, damage, or damage after a failure.
+
 ## Safe mode
 Only essential tasks run in safe mode, and only they have to check in. It begins after three failures with no healthy hour between them, or when a boot finds a damaged record. A healthy hour ends it, with no reboot, but a single failure in the next hour brings it back. `Policy` sets both numbers.
 
@@ -66,25 +69,41 @@ A check-in works out no checksum. A CRC is linear, so it flips the task's own bi
 For any board:
 - The supervisor feeds only when the timer's last reading was inside the window, and every task that runs in this mode has checked in since the last feed.
 - In safe mode, `begin` lets only essential tasks run.
+- Each task that's registered is new, and keeps the name and role that it was given. `names_of` gives exactly a set's names.
 - A record reads back as it was stored, and one with a single damaged byte is never accepted.
 - The word of suspects that the supervisor keeps up to date by flipping bits is always the one that working out its checksum would give.
 - The supervisor's own code never panics.
 
-On the simulated chip, for any window and any order of calls (proved.stet):
+On the simulated chip, for any window and any order of calls (proved.stet and proofs/):
 - If it's polled on every tick, tasks that keep to time never cause a reset.
 - If a task that should be running stops checking in, the machine resets within `2 * closes + 1` ticks.
 - A task that begins and never checks in is named at the boot after that reset. That boot adds exactly one failure (unless the counter is full), and is in safe mode if the recent failures have reached the limit. Booting a second time changes none of this. This assumes that the record isn't damaged meanwhile.
-- If memory that isn't new fails its checksums, none of it is used, and the boot is in safe mode.
+- Whatever is in the memory, and however many boots have their power cut at whichever writes, the next boot reports the blame and the counts that the first would have. It reports any damage too, unless an earlier boot had made all of its writes.
+- A power cut while it runs changes neither the counts, the blame nor the mode. A new chip boots with nothing to report.
+- If any one byte of the record is damaged while the machine is down, the next boot says so, is in safe mode, and uses none of the record. So does a boot on any other memory that isn't new and fails its checksums, except that it believes a cut boot's mark.
+- After any boot, nothing is forgiven until the timer has been fed for a healthy stretch. That ends safe mode, or else clears the recent failures. After a boot in safe mode, a failure within two stretches brings it back, and two stretches and one window of feeding clear the recent failures.
 - `begin`, `check_in` and `poll` always return, and allocate nothing.
 
-In the simulated incubator, no pattern of stalls and freezes takes the eggs above 37.8 °C.
+In the simulated incubator, for any pattern of stalls and freezes:
+- The eggs never get above 37.8 °C.
+- Each reset adds exactly one failure (unless the counter is full), and the third that hasn't been forgiven brings safe mode.
+- In safe mode, the eggs aren't turned and the display isn't updated.
+- From any boot until a fault reaches a job that's allowed to run, there's no reset. Nor do the eggs get more than 0.01 °C colder than 37.4 °C, or than they were at the boot if that's less. So safe mode holds the temperature even with a broken turner.
+- The short path changes nothing. After every tick, the incubator is just as one that takes only full ticks.
+
+Where the proofs stop:
+- They take a board to behave as the simulated chip does, with each store either whole or lost. They don't cover firmware that uses the timer or the memory itself.
+- They take every boot to have the same roster and policy, and don't cover a watchdog reset in the middle of a boot.
+- Forgiving is proved for a healthy stretch of at least one tick.
+- The heat model is taken as given.
 
 ## What's only tested
-- Wider damage is found: every flip of up to four bits in a word, stuck or swapped words, and random noise. Noise has one chance in 2^32 of passing a word's CRC-32C.
-- A failure is still counted once if the power is cut partway through a boot.
-- Forgiving failures and leaving safe mode, which are compared with a plain model, as is the rest of the supervisor.
+- Wider damage is found: every flip of up to four bits in a word, stuck or swapped words, and random noise. Noise has one chance in 2^32 of passing a word's CRC-32C. No flip of up to four bits makes a mark out of good counts, or out of another mark.
 - The checksum is the standard CRC-32C.
-- The supervisor makes the same writes as a plain version that works everything out at each call, and the incubator, with its short path, has the same state as a plain one after every tick (tests/tuned.tests).
+- The supervisor makes the same writes as a plain version that shares none of its functions, and the incubator has the same state as a plain one after every tick (tests/tuned.tests). The supervisor also agrees with a model that has no record at all (tests/model.tests).
 - Constant time. A check-in is a few bit operations and one store, however many tasks there are. Only the whole hatch is timed.
-- Registering tasks, and looking up their names.
-- The incubator stays warm enough and turns its eggs, over whole hatches too.
+- The incubator warms up from cold, turns its eggs hourly and shows their temperature. It stays warm enough through repeated resets, over whole hatches too.
+
+## What's checked at run time
+- A `Window` opens no later than it closes, and a `Policy`'s limit is from 1 to 15.
+- The incubator panics if its own three jobs can't be registered or booted, or if its 64-bit counts of ticks and turns overflow.
