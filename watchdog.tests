@@ -284,3 +284,14 @@ test "a damaged record brings safe mode, even after a plain power cut" {
   expect rig.supervisor.found_damage and rig.supervisor.mode() == :safe
   expect rig.supervisor.failures == 0 and rig.missing() == []
 }
+
+test "counts with every bit flipped are found to be damage, whatever they were" {
+  var rig = Rig()
+  rig.fail_times(each(0..4))
+  rig.run(60, rig.all())
+  rig.chip.cut_power()
+  rig.chip.damage(2, u64.max_value())
+  rig.reboot()
+  expect rig.supervisor.found_damage and rig.supervisor.mode() == :safe
+  expect rig.supervisor.failures == 0 and rig.missing() == []
+}
