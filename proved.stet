@@ -3,13 +3,14 @@
 
 part proofs/cuts, proofs/hatch, proofs/safe_mode
 
-import ./board { Address, Board, ResetCause, Ticks, Window }
+import ./board { Address, Board, ResetCause, Ticks, Window, retained_words }
 import ./chip { Chip }
 import ./heat
 import ./incubator { Fault, Incubator }
 import ./record { Blame }
 import ./recovery { Outcome }
 import ./roster { Roster, Task }
+import ./seal { seal }
 import ./watchdog { Policy, Strikes, Supervisor }
 
 // Firmware is any sequence of these.
@@ -225,6 +226,41 @@ pub fn damage_is_not_trusted(edit chip: Chip, roster: Roster, policy: Policy) ->
   if record.decode(chip.memory) is :intact(_) or (is_new and not has_failed) { return true }
 
   has_started_again(boot(edit chip, roster, policy), has_failed)
+}
+
+// Runs any firmware until a reset or a power cut, and then flips any bits of any words. Unless that
+// wipes the whole memory or gets a changed word past its checksum, the next boot finds it and uses
+// none of the record.
+pub fn failed_checksum_is_not_trusted(
+  edit chip: Chip,
+  roster: Roster,
+  policy: Policy,
+  steps: [Step],
+  flips: [u64; retained_words],
+) -> Bool {
+  require not roster.essential.is_empty(), flips != [0, 0, 0]
+
+  claim succeeds and result
+
+  var first = boot(edit chip, roster, policy)
+  run(edit first, edit chip, steps)
+  has_failed = not chip.is_running
+
+  if fools_checksum(edit chip, 0, flips[0])
+      or fools_checksum(edit chip, 1, flips[1])
+      or fools_checksum(edit chip, 2, flips[2])
+      or chip.memory == [0, 0, 0] {
+    return true
+  }
+
+  has_started_again(boot(edit chip, roster, policy), has_failed)
+}
+
+// Damages a word. Returns true if it has changed, and still passes its checksum.
+fn fools_checksum(edit chip: Chip, address: Address, flips: u64) -> Bool {
+  chip.damage(address, flips)
+  word = chip.memory[address]
+  flips != 0 and word == seal(address, u32.wrap(word))
 }
 
 // Runs any firmware until a reset or a power cut, and then damages any one byte of the record. The
