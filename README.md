@@ -46,7 +46,7 @@ A task *keeps to time* if it checks in at least once in every `closes` ticks. Pu
 For your own hardware, provide the `Board` port in board.stet. It needs a timer, a reset flag and 24 bytes of battery-backed memory.
 
 ## Power cuts
-The power may be cut at any point in a boot. One that has no good record to start from first puts a *mark* in place of the counts, and writes the real counts last. Until then the record can't pass, and the mark tells the next boot what had been found: new memory, damage, or damage after a failure.
+The power may be cut at any point in a boot. One that has no good record to start from first puts a *mark* in place of the counts, and writes the real counts last. Until then the record can't pass, and the mark tells the next boot what had been found: new memory, damage, or damage after a failure. A mark has a checksum, like every other word.
 
 ## Safe mode
 Only essential tasks run in safe mode, and only they have to check in. It begins after three failures with no healthy hour between them, or when a boot finds a damaged record. A healthy hour ends it, with no reboot, but a single failure in the next hour brings it back. `Policy` sets both numbers.
@@ -80,7 +80,7 @@ On the simulated chip, for any window and any order of calls (proved.stet and pr
 - A task that begins and never checks in is named at the boot after that reset. That boot adds exactly one failure (unless the counter is full), and is in safe mode if the recent failures have reached the limit. Booting a second time changes none of this. This assumes that the record isn't damaged meanwhile.
 - Whatever is in the memory, and however many boots have their power cut at whichever writes, the next boot reports the blame and the counts that the first would have. It reports any damage too, unless an earlier boot had made all of its writes.
 - A power cut while it runs changes neither the counts, the blame nor the mode. A new chip boots with nothing to report.
-- If any one byte of the record is damaged while the machine is down, the next boot says so, is in safe mode, and uses none of the record. So does a boot on any other memory that isn't new and fails its checksums, except that it believes a cut boot's mark.
+- If any one byte of the record is damaged while the machine is down, the next boot says so, is in safe mode, and uses none of the record. So it does after any wider damage, unless that wipes the whole memory or gets a changed word past its checksum.
 - After any boot, nothing is forgiven until the timer has been fed for a healthy stretch. That ends safe mode, or else clears the recent failures. After a boot in safe mode, a failure within two stretches brings it back, and two stretches and one window of feeding clear the recent failures.
 - `begin`, `check_in` and `poll` always return, and allocate nothing.
 

@@ -246,6 +246,7 @@ pub fn failed_checksum_is_not_trusted(
   run(edit first, edit chip, steps)
   has_failed = not chip.is_running
 
+  spec saved = chip.memory
   if fools_checksum(edit chip, 0, flips[0])
       or fools_checksum(edit chip, 1, flips[1])
       or fools_checksum(edit chip, 2, flips[2])
@@ -253,6 +254,7 @@ pub fn failed_checksum_is_not_trusted(
     return true
   }
 
+  proof record.failed_checksum_is_reported(saved, first.saved_record(), chip.memory)
   has_started_again(boot(edit chip, roster, policy), has_failed)
 }
 

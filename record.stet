@@ -8,7 +8,7 @@
 // is a single store, and a reset can't come between the data and its checksum.
 //
 // While a boot writes the first record, or replaces a damaged one, a Mark stands in place of the
-// history.
+// history. It has a checksum too, so damage can no more make a mark than make a history.
 
 must not panic
 
@@ -40,7 +40,7 @@ pub data History {
   strikes: Strikes = 0,
   // True from when a boot counts a reset until it has cleared the reset's cause.
   is_counted: Bool = false,
-}
+} where failures > 0 or not is_counted
 
 pub data Record {
   suspects: Blame = Blame {},
@@ -69,9 +69,12 @@ pub fn save_mark(mark: Mark) { Board.store(history_address, word_of(mark)) }
 
 fn word_of(mark: Mark) -> u64 { mark_words[Int(mark)] }
 
-// These are sealed words with every bit flipped, so they're far from each other and from any
-// history.
-const mark_words = [~seal(history_address, 0), ~seal(history_address, 1), ~seal(history_address, 2)]
+// No history packs to these, since they have is_counted set and no failures.
+const mark_words = [
+  seal(history_address, 0xf800_0000),
+  seal(history_address, 0xf000_0000),
+  seal(history_address, 0xe800_0000),
+]
 
 fn save(address: Address, payload: u32) { Board.store(address, seal(address, payload)) }
 
@@ -92,12 +95,9 @@ pub fn decode(words: [u64; retained_words]) -> Found {
   bad = without_record(words)
   suspects = unseal(suspects_address, words[suspects_address]) else return bad
   blame = unseal(blame_address, words[blame_address]) else return bad
-  history = unseal(history_address, words[history_address]) else return bad
-  :intact(Record {
-    suspects: Blame.unpack(suspects),
-    blame: Blame.unpack(blame),
-    history: History.unpack(history),
-  })
+  counts = unseal(history_address, words[history_address]) else return bad
+  history = History.unpack(counts) else return bad
+  :intact(Record { suspects: Blame.unpack(suspects), blame: Blame.unpack(blame), history })
 }
 
 fn without_record(words: [u64; retained_words]) -> Found {
@@ -145,14 +145,13 @@ fn History.pack(self) -> u32 {
   (u32(Int(@is_counted)) << 31) | (u32(@strikes) << 27) | u32(@failures)
 }
 
-fn History.unpack(payload: u32) -> History {
+fn History.unpack(payload: u32) -> History? {
   claim every history: History { (result == history) == (history.pack() == payload) }
 
-  History {
-    failures: Int(payload & max_failures),
-    strikes: Int((payload >> 27) & 15),
-    is_counted: payload >> 31 == 1,
-  }
+  failures = Int(payload & max_failures)
+  is_counted = payload >> 31 == 1
+  if is_counted and failures == 0 { return none }
+  History { failures, strikes: Int((payload >> 27) & 15), is_counted }
 }
 
 // A record is never read if one byte of one of its words has changed, whatever the other words
@@ -170,7 +169,24 @@ pub proof fn damaged_byte_is_found(
   damaged_word_is_found(words[address], address, payload, at)
 }
 
-// Nor can one damaged byte make a saved record look like new memory, or like a mark.
+// Damage that the checksums can see never makes a saved record look like a mark.
+pub proof fn failed_checksum_is_reported(
+  saved: [u64; retained_words],
+  record: Record,
+  words: [u64; retained_words],
+) {
+  require holds(saved, record), words != saved, words != [0, 0, 0]
+  require words[0] == saved[0] or words[0] != seal(0, u32.wrap(words[0]))
+  require words[1] == saved[1] or words[1] != seal(1, u32.wrap(words[1]))
+  require words[2] == saved[2] or words[2] != seal(2, u32.wrap(words[2]))
+
+  claim decode(words) == :damaged
+
+  prove decode(saved) == :intact(record)
+  prove not has_mark(words, :first_boot) and not has_mark(words, :damage_and_failure)
+}
+
+// One damaged byte can't make a saved record look like new memory, or like a mark.
 pub proof fn damaged_byte_is_reported(
   saved: [u64; retained_words],
   record: Record,
@@ -192,15 +208,8 @@ pub proof fn damaged_byte_is_reported(
     damaged_byte_is_found(words, address, record.blame.pack(), at)
   } else {
     damaged_byte_is_found(words, address, record.history.pack(), at)
-    damaged_history_is_no_mark(words[address], record.history.pack(), at)
+    damaged_word_is_found(words[address], address, record.history.pack(), at)
   }
-}
-
-proof fn damaged_history_is_no_mark(word: u64, payload: u32, at: Int) {
-  require differ_in_byte(word, seal(history_address, payload), at)
-
-  claim word != word_of(:damage_and_failure) by bits
-  claim word != word_of(:first_boot) by bits
 }
 
 pub spec fn differ_in_byte(a: u64, b: u64, at: Int) -> Bool {

@@ -29,6 +29,12 @@ test "a record with a mark in it doesn't pass" (record: Record) {
   }
 }
 
+test "a history that has counted a reset but has no failures is refused" (strikes: Strikes) {
+  var words = words_of(Record {})
+  words[history_address] = seal(history_address, 0x8000_0000 | (u32(strikes) << 27))
+  expect decode(words) is not :intact(_)
+}
+
 // CRC-32C one bit at a time, from its definition.
 fn plain_checksum(seed: u32, payload: u32) -> u32 {
   var register = ~seed ^ payload

@@ -16,9 +16,9 @@ fn word_for(address: Address, payload: Int) -> u64 {
   (u64(checksum) << 32) | u64(payload)
 }
 
-const damage_mark = ~word_for(2, 0)
-const failure_mark = ~word_for(2, 1)
-const first_boot_mark = ~word_for(2, 2)
+const damage_mark = word_for(2, 0xf800_0000)
+const failure_mark = word_for(2, 0xf000_0000)
+const first_boot_mark = word_for(2, 0xe800_0000)
 
 fn save_blame(address: Address, blame: Blame) {
   Board.store(address, word_for(address, (Int(blame.running.bits) << 16) + blame.missing.bits))
@@ -45,6 +45,7 @@ fn load_blame(address: Address) -> Blame? {
 
 fn load_record() -> Record? {
   payload = try load(2)
+  if payload >= 1 << 31 and payload % (1 << 27) == 0 { return none }
   history = History {
     failures: payload % (1 << 27),
     strikes: payload / (1 << 27) % 16,
