@@ -136,6 +136,9 @@ pub inline fn Supervisor.begin(edit self, task: Task) -> Bool uses Board {
   claim result
     == if @mode() == :safe { @roster.essential.has(task) } else { @roster.everyone.has(task) }
 
+  // Nothing but safe mode keeps a task from its work.
+  claim result or @mode() == :safe
+
   if not @allowed.has(task) { return false }
 
   proof flips_are_right(@waiting, @running, task)
@@ -160,6 +163,9 @@ pub inline fn Supervisor.check_in(edit self, task: Task) uses Board {
   claim every other: Task {
     @running.has(other) == (other != task and (old @running).has(other))
   }
+
+  // In normal mode, no task checks in that the supervisor wouldn't miss.
+  claim @active().has(task) or @mode() == :safe
 
   proof flips_are_right(@waiting, @running, task)
 
