@@ -35,7 +35,7 @@ fn main() {
 
 | Call | What it does |
 |-|-|
-| `roster.register(name, role)` | Adds one of up to 16 tasks. At least one has to be `:essential`. Register the same tasks in the same order at every boot. |
+| `roster.register(name, role)` | Adds one of up to 16 tasks. At least one has to be `:essential`. Register them all before the boot, and in the same order at every boot. |
 | `Supervisor.boot(roster, policy)` | Reads the record. Call it once at each start, and then read `cause`, `blame`, `failures`, `found_damage` and `mode()`. The policy is optional. |
 | `begin(task)` | Marks the task as at work, or returns false if safe mode rests it. |
 | `check_in(task)` | Says that the task has finished a piece of work. |
@@ -68,11 +68,11 @@ A check-in works out no checksum. A CRC is linear, so it flips the task's own bi
 ## What's proved
 For any board:
 - The supervisor feeds only when the timer's last reading was inside the window, and every task that runs in this mode has checked in since the last feed.
-- In safe mode, `begin` lets only essential tasks run.
+- In safe mode, `begin` lets only essential tasks run. In normal mode it lets every task run.
 - Each task that's registered is new, and keeps the name and role that it was given. `names_of` gives exactly a set's names.
 - A record reads back as it was stored, and one with a single damaged byte is never accepted.
 - The word of suspects that the supervisor keeps up to date by flipping bits is always the one that working out its checksum would give.
-- The supervisor's own code never panics.
+- The supervisor's own code never panics, if it's given only tasks that were registered before the boot.
 
 On the simulated chip, for any window and any order of calls (proved.stet and proofs/):
 - If it's polled on every tick, tasks that keep to time never cause a reset.
@@ -82,7 +82,7 @@ On the simulated chip, for any window and any order of calls (proved.stet and pr
 - A power cut while it runs changes neither the counts, the blame nor the mode. A new chip boots with nothing to report.
 - If any one byte of the record is damaged while the machine is down, the next boot says so, is in safe mode, and uses none of the record. So it does after any wider damage, unless that wipes the whole memory or gets a changed word past its checksum.
 - After any boot, nothing is forgiven until the timer has been fed for a healthy stretch. That ends safe mode, or else clears the recent failures. After a boot in safe mode, a failure within two stretches brings it back, and two stretches and one window of feeding clear the recent failures.
-- `begin`, `check_in` and `poll` always return, and allocate nothing.
+- `begin`, `check_in` and `poll` never loop forever, and allocate nothing.
 
 In the simulated incubator, for any pattern of stalls and freezes:
 - The eggs never get above 37.8 °C.
@@ -105,5 +105,6 @@ Where the proofs stop:
 - The incubator warms up from cold, turns its eggs hourly and shows their temperature. It stays warm enough through repeated resets, over whole hatches too.
 
 ## What's checked at run time
+- `begin` and `check_in` panic on a task that wasn't yet registered at the boot, since nothing would watch it.
 - A `Window` opens no later than it closes, and a `Policy`'s limit is from 1 to 15.
 - The incubator panics if its own three jobs can't be registered or booted, or if its 64-bit counts of ticks and turns overflow.

@@ -62,7 +62,8 @@ NoEssentialTask is Shown {
 }
 
 // Call this once each time that the machine starts. It reads the record, and if the watchdog reset
-// the machine, it counts the failure and settles the blame.
+// the machine, it counts the failure and settles the blame. Register every task first, since
+// `begin` and `check_in` panic on one that came later.
 pub fn Supervisor.boot(take roster: Roster, policy: Policy = Policy {}) -> Supervisor
     fails NoEssentialTask uses Board {
   claim fails == (old roster).essential.is_empty()
@@ -131,6 +132,8 @@ fn active_in(mode: Mode, roster: Roster) -> TaskSet {
 // between is then named even if it had already checked in during this round. It returns false if
 // the task must skip its work, as an optional one must in safe mode.
 pub inline fn Supervisor.begin(edit self, task: Task) -> Bool uses Board {
+  require @roster.everyone.has(task)
+
   claim Board.feed never called
   claim @waiting == old @waiting
   claim result
@@ -155,6 +158,8 @@ pub inline fn Supervisor.begin(edit self, task: Task) -> Bool uses Board {
 }
 
 pub inline fn Supervisor.check_in(edit self, task: Task) uses Board {
+  require @roster.everyone.has(task)
+
   claim Board.feed never called
   claim every other: Task {
     @waiting.has(other) == (other != task and (old @waiting).has(other))

@@ -121,18 +121,17 @@ type Step =
 
 data Setup { last_task: Index, essential: u16, opens: Few, width: Few, limit: Few, stretch: Few }
 
-// The calls may overlap, repeat, name tasks that aren't registered, or come after a reset.
+// The calls may overlap, repeat, or come after a reset.
 test "the supervisor makes the same writes as the plain one" (setup: Setup, steps: List<Step>) {
-  (roster, _) = roster_of(setup.last_task + 1, setup.essential)
-  (_, tasks) = roster_of(16, 0)
+  (roster, tasks) = roster_of(setup.last_task + 1, setup.essential)
   window = Window { opens: u32(setup.opens), closes: u32(setup.opens + setup.width) }
   policy = Policy { strike_limit: setup.limit / 3 + 1, healthy_stretch: u32(setup.stretch) }
   var twins = Twins.boot(Chip(window), roster, policy)
   for step in steps {
     match step {
-      :begin(index) => twins.call(:begin(tasks[index]))
-      :check_in(index) => twins.call(:check_in(tasks[index]))
-      :work(index) => twins.work(tasks[index])
+      :begin(index) => twins.call(:begin(tasks[index % tasks.size]))
+      :check_in(index) => twins.call(:check_in(tasks[index % tasks.size]))
+      :work(index) => twins.work(tasks[index % tasks.size])
       :poll => twins.call(:poll)
       :ticks(count) => for _ in 0..count { twins.tick() }
       :rounds(count, absent) => for _ in 0..count {
