@@ -1,6 +1,12 @@
 # Notes
 
 ## Open questions
+- Should a task get extra time when safe mode ends? Today it has one window to check in. A task that
+  begins every 3 s and works for 1.5 s is fine in normal mode. But if it keeps that rhythm while it's
+  refused, it can miss that window, be blamed, and bring back safe mode, every hour for good. README.md
+  tells such a task to try again sooner, and the incubator's own jobs aren't affected. The alternative
+  is to count its first `begin` as a check-in. That feeds the timer once while a check-in is missing,
+  which the spec forbids.
 - The spec doesn't say what a boot should do about a damaged record. It comes up in safe mode, since
   the record might have said so. The price is an hour without egg turning.
 - The spec doesn't say whether the record survives a power cut. It's taken to be battery-backed,

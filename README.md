@@ -41,7 +41,9 @@ fn main() {
 | `check_in(task)` | Says that the task has finished a piece of work. |
 | `poll()` | Feeds the timer if it may. Call it on every tick, after the tasks. |
 
-A task *keeps to time* if it checks in at least once in every `closes` ticks. Put all of its work between `begin` and `check_in`, since a hang elsewhere can't be pinned on a task that has already checked in. The record is brought up to date at each call, so it's right even if the hang stops the supervisor too.
+A task *keeps to time* if it checks in at least once in every `closes` ticks. They count from when the machine starts, so the boot uses some of the first ones, and from when safe mode ends. That can happen at any poll, so **if `begin` returns false, try again soon enough to finish the work within `closes` ticks**, as on the next tick. A task that waits for its next usual turn is late if its period and its work add up to more than that.
+
+Put all of its work between `begin` and `check_in`, since a hang elsewhere can't be pinned on a task that has already checked in. The record is brought up to date at each call, so it's right even if the hang stops the supervisor too.
 
 For your own hardware, provide the `Board` port in board.stet. It needs a timer, a reset flag and 24 bytes of battery-backed memory.
 
@@ -75,7 +77,7 @@ For any board:
 - The supervisor's own code never panics, if it's given only tasks that were registered before the boot.
 
 On the simulated chip, for any window and any order of calls (proved.stet and proofs/):
-- If it's polled on every tick, tasks that keep to time never cause a reset.
+- If it's polled on every tick, tasks that keep to time never cause a reset, after a slow boot or at the end of safe mode too.
 - If a task that should be running stops checking in, the machine resets within `2 * closes + 1` ticks.
 - A task that begins and never checks in is named at the boot after that reset. That boot adds exactly one failure (unless the counter is full), and is in safe mode if the recent failures have reached the limit. Booting a second time changes none of this. This assumes that the record isn't damaged meanwhile.
 - Whatever is in the memory, and however many boots have their power cut at whichever writes, the next boot reports the blame and the counts that the first would have. It reports any damage too, unless an earlier boot had made all of its writes.

@@ -53,24 +53,26 @@ pub fn poll_is_harmless(edit supervisor: Supervisor, edit chip: Chip) {
 
 // Tasks that keep to time never cause a reset. If the supervisor is polled before each tick and the
 // chip resets, then some task is still awaited, and any such task has been silent for longer than
-// the window. This follows one task, which may be any, and returns the length of its silence.
+// the window. This follows one task, which may be any, and returns the length of its silence. That
+// includes the time that the boot took, but not the time for which safe mode rested it.
 pub fn run_polled(
   edit supervisor: Supervisor,
   edit chip: Chip,
   steps: [Step],
   watched: Task,
 ) -> Int {
-  require chip.is_running, chip.elapsed == 0
+  require chip.is_running
 
   claim if not chip.is_running { not supervisor.waiting.is_empty() }
   claim if not chip.is_running and supervisor.waiting.has(watched) { result > chip.window.closes }
 
-  var silence = 0
+  var silence = Int(chip.elapsed)
   for step in steps {
     invariant chip.is_running and silence >= 0
     invariant if supervisor.waiting.has(watched) { silence >= chip.elapsed }
 
-    if step == :check_in(watched) { silence = 0 }
+    prove if supervisor.waiting.has(watched) { supervisor.active().has(watched) }
+    if step == :check_in(watched) or not supervisor.active().has(watched) { silence = 0 }
     if step == :tick {
       take_step(edit supervisor, edit chip, :poll)
       silence += 1

@@ -130,7 +130,8 @@ fn active_in(mode: Mode, roster: Roster) -> TaskSet {
 
 // Call this before each piece of a task's work, and `check_in` after it. A task that hangs in
 // between is then named even if it had already checked in during this round. It returns false if
-// the task must skip its work, as an optional one must in safe mode.
+// the task must skip its work, as an optional one must in safe mode. That may end at the next poll,
+// so a task that's refused has to try again in time to check in within one window.
 pub inline fn Supervisor.begin(edit self, task: Task) -> Bool uses Board {
   require @roster.everyone.has(task)
 

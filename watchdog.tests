@@ -268,6 +268,30 @@ test "a healthy stretch ends safe mode on probation, however many failures led t
   expect rig.missing() == ["turn"] and rig.supervisor.mode() == :safe
 }
 
+test "a rested task has one window from the end of safe mode to finish its first work" {
+  var rig = Rig()
+  rig.fail_times(3)
+  rig.run(30, [rig.heat])
+  expect rig.supervisor.mode() == :normal and rig.chip.elapsed == 0
+
+  rig.run(3, [rig.heat, rig.show])
+  with Board = edit rig.chip { expect rig.supervisor.begin(rig.turn) }
+  work = each(3, 4)
+  rig.run(work - 1, [rig.heat, rig.show])
+  rig.run(1, rig.all())
+  expect rig.chip.is_running == (work == 3)
+}
+
+test "the time that a boot takes is part of the first round" {
+  var rig = Rig()
+  for _ in 0..4 { rig.chip.tick() }
+  rig.supervisor = with Board = edit rig.chip { Supervisor.boot(rig.supervisor.roster, policy) }
+  wait = each(2, 3)
+  rig.run(wait - 1, [])
+  rig.run(1, rig.all())
+  expect rig.chip.is_running == (wait == 2)
+}
+
 test "a second healthy stretch ends the probation" {
   var rig = Rig()
   rig.fail_times(3)
