@@ -7,6 +7,10 @@
   tells such a task to try again sooner, and the incubator's own jobs aren't affected. The alternative
   is to count its first `begin` as a check-in. That feeds the timer once while a check-in is missing,
   which the spec forbids.
+- Does a watchdog reset before a boot has finished need a count and a blame of its own? Today it may
+  be counted as one with the reset before it. It's blamed on the tasks that were awaited or at work
+  when the firmware last ran, even if a power cut stopped them. An exact count needs a board that
+  counts its resets, in place of a single flag.
 - The spec doesn't say what a boot should do about a damaged record. It comes up in safe mode, since
   the record might have said so. The price is an hour without egg turning.
 - The spec doesn't say whether the record survives a power cut. It's taken to be battery-backed,
@@ -24,8 +28,6 @@
 
 ## Other rules
 - Every watchdog reset is a failure, even one from other code feeding early. A power cut isn't one.
-- Two watchdog resets with no finished boot between them may count as one, since the board has a
-  single flag.
 - The blame is for the latest failure only. It's empty if every task had checked in and none was at
   work, as when the supervisor was no longer polled.
 - After a damaged record, the count of failures starts again. If the watchdog caused that boot, the

@@ -81,7 +81,8 @@ On the simulated chip, for any window and any order of calls (proved.stet and pr
 - If a task that should be running stops checking in, the machine resets within `2 * closes + 1` ticks.
 - A task that begins and never checks in is named at the boot after that reset. That boot adds exactly one failure (unless the counter is full), and is in safe mode if the recent failures have reached the limit. Booting a second time changes none of this. This assumes that the record isn't damaged meanwhile.
 - Whatever is in the memory, and however many boots have their power cut at whichever writes, the next boot reports the blame and the counts that the first would have. It reports any damage too, unless an earlier boot had made all of its writes.
-- A power cut while it runs changes neither the counts, the blame nor the mode. A new chip boots with nothing to report.
+- If the watchdog stops some of the boots after a failure too, the one that finishes still has that failure's blame. It has counted that failure, and no more resets than there were.
+- A power cut between two calls changes neither the counts, the blame nor the mode. A new chip boots with nothing to report.
 - If any one byte of the record is damaged while the machine is down, the next boot says so, is in safe mode, and uses none of the record. So it does after any wider damage, unless that wipes the whole memory or gets a changed word past its checksum.
 - After any boot, nothing is forgiven until the timer has been fed for a healthy stretch. That ends safe mode, or else clears the recent failures. After a boot in safe mode, a failure within two stretches brings it back, and two stretches and one window of feeding clear the recent failures.
 - `begin`, `check_in` and `poll` never loop forever, and allocate nothing.
@@ -95,7 +96,8 @@ In the simulated incubator, for any pattern of stalls and freezes:
 
 Where the proofs stop:
 - They take a board to behave as the simulated chip does, with each store either whole or lost. They don't cover firmware that uses the timer or the memory itself.
-- They take every boot to have the same roster and policy, and don't cover a watchdog reset in the middle of a boot.
+- They take every boot to have the same roster and policy.
+- They cover a watchdog reset in the middle of a boot only if that boot follows a failure and has a good record.
 - Forgiving is proved for a healthy stretch of at least one tick.
 - The heat model is taken as given.
 

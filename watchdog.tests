@@ -187,6 +187,19 @@ test "a failure is counted once, wherever the power is cut in the two boots afte
   expect rig.supervisor.failures == 2
 }
 
+test "a boot that the watchdog stops keeps the blame, and is a failure only at its last write" {
+  var rig = Rig()
+  rig.freeze_in(rig.turn)
+  writes = each(0..5)
+  rig.cut_boot(writes)
+  rig.chip.restart()
+  while rig.chip.is_running { rig.chip.tick() }
+
+  rig.reboot()
+  expect rig.running() == ["turn"] and not rig.supervisor.found_damage
+  expect rig.supervisor.failures == if writes == 4 { 2 } else { 1 }
+}
+
 test "power cuts in the boots that find damage lose neither the damage nor the failure" {
   var rig = Rig()
   rig.fail_times(1)

@@ -1,4 +1,4 @@
-// The laws about power cuts in the middle of a boot.
+// The laws about power cuts and watchdog resets in the middle of a boot.
 
 part of proved
 
@@ -37,6 +37,9 @@ fn try_boot(edit chip: Chip, roster: Roster, policy: Policy, writes: Size) -> Bo
   claim fails == roster.essential.is_empty()
   claim if succeeds { result == (writes >= 5) }
   claim if succeeds { is_kept(before, next_outcome(chip, roster, policy), result) }
+  claim if succeeds and not result and suspects_in(old chip) is some(suspects) {
+    suspects_in(chip) == suspects
+  }
 
   chip.restart()
   var failing = FailingChip { chip, writes_left: writes }
@@ -87,4 +90,84 @@ pub fn cuts_change_no_boot(edit chip: Chip, roster: Roster, policy: Policy, cuts
     and last.failures == uncut.failures
     and last.strikes == uncut.strikes
     and last.found_damage == (uncut.found_damage and not has_finished)
+}
+
+spec fn suspects_in(chip: Chip) -> Blame? {
+  if record.decode(chip.memory) is :intact(saved) { saved.suspects } else { none }
+}
+
+// A boot that ends before its last write, by a watchdog reset or else by a power cut.
+pub data Stop { writes: Size, is_reset: Bool } where writes < 5
+
+fn resets_in(stops: [Stop]) -> Int { stops.count(stop => stop.is_reset) }
+
+// The chip is left as it would be if the boot had hung after those writes.
+fn stop_boot(edit chip: Chip, roster: Roster, policy: Policy, stop: Stop) {
+  require not roster.essential.is_empty()
+
+  spec before = next_outcome(old chip, roster, policy)
+
+  claim succeeds
+  claim if suspects_in(old chip) == before.blame {
+    suspects_in(chip) == before.blame
+      and loses_nothing(before, next_outcome(chip, roster, policy), Int(stop.is_reset), policy)
+  }
+
+  _ = try_boot(edit chip, roster, policy, stop.writes)
+  if stop.is_reset { time_out(edit chip) }
+}
+
+spec fn loses_nothing(before: Outcome, later: Outcome, resets: Int, policy: Policy) -> Bool {
+  later.blame == before.blame
+    and 0 <= later.history.failures - before.history.failures <= resets
+    and later.history.strikes >= min(before.history.strikes, policy.strike_limit)
+}
+
+fn time_out(edit chip: Chip) {
+  claim chip.cause == :too_late and chip.memory == old chip.memory
+
+  chip.restart()
+  while chip.is_running {
+    invariant chip.memory == old chip.memory and (chip.is_running or chip.cause == :too_late)
+
+    chip.tick()
+  }
+}
+
+// However many of the boots after a failure are stopped, by the watchdog or by the power, the one
+// that finishes has that failure's blame. It has counted it, and no more resets than there were.
+pub fn resets_in_boots_lose_no_failure(
+  edit chip: Chip,
+  roster: Roster,
+  policy: Policy,
+  steps: [Step],
+  stops: [Stop],
+) -> Bool {
+  require not roster.essential.is_empty()
+
+  claim succeeds and result
+
+  var first = boot(edit chip, roster, policy)
+  run(edit first, edit chip, steps)
+  if chip.is_running { return true }
+
+  spec before = next_outcome(chip, roster, policy)
+  for at, stop in stops {
+    invariant suspects_in(chip) == before.blame
+    invariant loses_nothing(
+      before,
+      next_outcome(chip, roster, policy),
+      resets_in(stops[..at]),
+      policy,
+    )
+
+    stop_boot(edit chip, roster, policy, stop)
+  }
+
+  last = boot(edit chip, roster, policy)
+  extra = last.failures - min(first.failures + 1, record.max_failures)
+  last.blame == Blame { missing: first.waiting.union(first.running), running: first.running }
+    and 0 <= extra <= resets_in(stops)
+    and last.strikes >= min(first.strikes + 1, policy.strike_limit)
+    and not last.found_damage
 }
