@@ -71,6 +71,7 @@ A check-in works out no checksum. A CRC is linear, so it flips the task's own bi
 For any board:
 - The supervisor feeds only when the timer's last reading was inside the window, and every task that runs in this mode has checked in since the last feed.
 - In safe mode, `begin` lets only essential tasks run. In normal mode it lets every task run.
+- A task counts as at work only from its own `begin` until its own `check_in`.
 - Each task that's registered is new, and keeps the name and role that it was given. `names_of` gives exactly a set's names.
 - A record reads back as it was stored, and one with a single damaged byte is never accepted.
 - The word of suspects that the supervisor keeps up to date by flipping bits is always the one that working out its checksum would give.

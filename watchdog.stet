@@ -67,7 +67,10 @@ NoEssentialTask is Shown {
 pub fn Supervisor.boot(take roster: Roster, policy: Policy = Policy {}) -> Supervisor
     fails NoEssentialTask uses Board {
   claim fails == (old roster).essential.is_empty()
-  claim if succeeds { result.waiting == result.active() }
+  claim if succeeds {
+    result.waiting == result.active() and result.running.is_empty()
+  }
+
   claim Board.feed never called
 
   if roster.essential.is_empty() { fail NoEssentialTask {} }
@@ -140,6 +143,11 @@ pub inline fn Supervisor.begin(edit self, task: Task) -> Bool uses Board {
   claim result
     == if @mode() == :safe { @roster.essential.has(task) } else { @roster.everyone.has(task) }
 
+  // No other task is taken to be at work, and so blamed for a reset.
+  claim every other: Task {
+    @running.has(other) == ((result and other == task) or (old @running).has(other))
+  }
+
   // Nothing but safe mode keeps a task from its work.
   claim result or @mode() == :safe
 
@@ -208,6 +216,8 @@ pub inline fn Supervisor.poll(edit self) uses Board {
   // A check-in counts toward one feed only.
   claim Board.feed.calls.size <= 1
   claim @waiting == if Board.feed called { @active() } else { old @waiting }
+
+  claim @running == old @running
 
   // A poll may end safe mode, but never rests a task.
   claim (old @allowed).bits & ~@allowed.bits == 0
