@@ -11,6 +11,13 @@
   be counted as one with the reset before it. It's blamed on the tasks that were awaited or at work
   when the firmware last ran, even if a power cut stopped them. An exact count needs a board that
   counts its resets, in place of a single flag.
+- Should a boot notice new firmware? The record knows tasks by position, so if their order changes,
+  the old blame names the wrong ones. A higher strike limit ends safe mode at once. The alternative is
+  to put the roster and the policy in the checksum, so that any change is damage, and costs the counts
+  and an hour of safe mode.
+- Should damage be reported until the firmware acknowledges it? Today a power cut just after a boot's
+  last write loses `found_damage`, though safe mode is kept. The alternative needs one more call, and a
+  bit in the record.
 - The spec doesn't say what a boot should do about a damaged record. It comes up in safe mode, since
   the record might have said so. The price is an hour without egg turning.
 - The spec doesn't say whether the record survives a power cut. It's taken to be battery-backed,
@@ -18,7 +25,7 @@
 
 ## Rules that must always hold
 1. The timer is never fed outside its window.
-2. The timer is never fed while any task's check-in is missing.
+2. The timer is never fed while the check-in of any task that runs in this mode is missing.
 3. Tasks that keep to time never cause a reset.
 4. After a task hangs, the machine resets, and the next boot names that task among those missing and
    counts the failure exactly once.
@@ -38,4 +45,5 @@
   caused the boot. Then it's damage.
 - The count of failures stops at 134,217,727.
 - Any reset or power cut starts the healthy hour again.
+- A thermostat that hangs every time leaves the heater off, even in safe mode, so the eggs go cold.
 - Two tasks can't have the same name.

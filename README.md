@@ -96,18 +96,18 @@ In the simulated incubator, for any pattern of stalls and freezes:
 - The short path changes nothing. After every tick, the incubator is just as one that takes only full ticks.
 
 Where the proofs stop:
-- They take a board to behave as the simulated chip does, with each store either whole or lost. They don't cover firmware that uses the timer or the memory itself.
+- They take a board to behave as the simulated chip does, with each store either whole or lost. They don't cover firmware that uses the timer or the memory itself. Other code that feeds the timer can hide a hang.
 - They take every boot to have the same roster and policy.
 - They cover a watchdog reset in the middle of a boot only if that boot follows a failure and has a good record.
 - Forgiving is proved for a healthy stretch of at least one tick.
 - The heat model is taken as given.
 
 ## What's only tested
-- Wider damage is found: every flip of up to four bits in a word, stuck or swapped words, and random noise. Noise has one chance in 2^32 of passing a word's CRC-32C. No flip of up to four bits makes a mark out of good counts, or out of another mark.
+- Wider damage fails a checksum: every flip of up to four bits in a word or a mark, stuck, inverted or swapped words, and random noise. Noise has one chance in 2^32 of passing a word's CRC-32C.
 - The checksum is the standard CRC-32C.
 - The supervisor makes the same writes as a plain version that shares none of its functions, and the incubator has the same state as a plain one after every tick (tests/tuned.tests). The supervisor also agrees with a model that has no record at all (tests/model.tests).
 - Constant time. A check-in is a few bit operations and one store, however many tasks there are. Only the whole hatch is timed.
-- The incubator warms up from cold, turns its eggs hourly and shows their temperature. It stays warm enough through repeated resets, over whole hatches too.
+- The incubator warms up from cold, turns its eggs hourly and shows their temperature. It stays warm enough through the repeated resets of a broken turner, over a whole hatch.
 
 ## What's checked at run time
 - `begin` and `check_in` panic on a task that wasn't yet registered at the boot, since nothing would watch it.
