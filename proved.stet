@@ -28,6 +28,9 @@ fn take_step(edit supervisor: Supervisor, edit chip: Chip, step: Step) {
     }
   }
 
+  // The record is up to date after every step.
+  claim if old chip.is_running and is_saved(old supervisor, old chip) { is_saved(supervisor, chip) }
+
   match step {
     :begin(task) => with Board = edit chip { _ = supervisor.begin(task) }
     :check_in(task) => with Board = edit chip { supervisor.check_in(task) }
