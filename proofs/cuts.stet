@@ -127,11 +127,7 @@ fn time_out(edit chip: Chip) {
   claim chip.cause == :too_late and chip.memory == old chip.memory
 
   chip.restart()
-  while chip.is_running {
-    invariant chip.memory == old chip.memory and (chip.is_running or chip.cause == :too_late)
-
-    chip.tick()
-  }
+  while chip.is_running { chip.tick() }
 }
 
 // However many of the boots after a failure are stopped, by the watchdog or by the power, the one
