@@ -4,6 +4,7 @@ pub module
 
 must not panic
 
+import ./board { Ticks }
 import ./seal { flips_of }
 
 // The retained record has one bit for each task, in a field of this width.
@@ -77,14 +78,34 @@ RosterError is Shown {
   }
 }
 
+// This is apart from RosterError, so that firmware with no deadlines has no cases to add.
+pub type DeadlineError = bad_deadline | bad_work_limit
+
+DeadlineError is Shown {
+  fn text(self) -> Text {
+    match self {
+      :bad_deadline => "a deadline is from 1 to {Ticks.max_value()} ticks"
+      :bad_work_limit => "a work limit is from 1 tick up to the deadline"
+    }
+  }
+}
+
+// A task with no work limit has its deadline as one. That never makes it late any sooner, since its
+// work begins after its last check-in.
+internal data Limits { deadline: Ticks = 1, work: Ticks = 1 } where 1 <= work <= deadline
+
 // The record knows a task only by its position, so register the same tasks in the same order at
 // every boot, whatever the mode.
 pub type Roster {
   names: List<Text> = [],
   pub readonly everyone: TaskSet = TaskSet {},
   pub readonly essential: TaskSet = TaskSet {},
+  // The tasks that have deadlines. Only their limits mean anything.
+  pub readonly timed: TaskSet = TaskSet {},
+  internal readonly limits: [Limits; max_tasks] = [Limits {}; max_tasks],
 } where names.size <= max_tasks
   claim @essential.bits & ~@everyone.bits == 0
+  claim @timed.bits & ~@everyone.bits == 0
   claim Int(@everyone.bits) == (1 << @names.size) - 1
 
 pub fn Roster.new() -> Roster { Roster {} }
@@ -111,6 +132,10 @@ pub fn Roster.register(edit self, name: Str, role: Role) -> Task fails RosterErr
     }
   }
 
+  // It has no deadline.
+  claim @timed == old @timed and @limits == old @limits
+  claim if succeeds { not @timed.has(result) }
+
   if @names.size == max_tasks { fail :too_many_tasks }
   if @names.any(taken => taken == name) { fail :duplicate_name }
 
@@ -118,6 +143,25 @@ pub fn Roster.register(edit self, name: Str, role: Role) -> Task fails RosterErr
   @names.push(name)
   @everyone.add(task)
   if role == :essential { @essential.add(task) }
+  task
+}
+
+// Registers a task that needn't check in between every two feeds. The deadline is the most ticks
+// allowed between its check-ins, and the work limit is the most from `begin` to `check_in`.
+pub fn Roster.register_with_deadline(
+  edit self,
+  name: Str,
+  role: Role,
+  deadline: Int,
+  work_limit: Int? = none,
+) -> Task fails RosterError | DeadlineError {
+  work = work_limit else deadline
+  if not 1 <= deadline <= Ticks.max_value() { fail DeadlineError.bad_deadline }
+  if not 1 <= work <= deadline { fail DeadlineError.bad_work_limit }
+
+  task = @register(name, role)
+  @timed.add(task)
+  @limits[task.index] = Limits { deadline: u32(deadline), work: u32(work) }
   task
 }
 

@@ -23,3 +23,60 @@ test "sixteen tasks fit, and a seventeenth is refused" {
   expect roster.register("one more", :essential) fails :too_many_tasks
   expect roster.names_of(roster.everyone) == List.filled_by(16, number => "task {number}")
 }
+
+// The ticket's case 8.
+test "a refused deadline or work limit leaves the name and the position free" {
+  var roster = Roster()
+  _ = roster.register("thermostat", :essential)
+  before = copy roster
+  role = each(Role.all)
+  for deadline in [0, -1, 4_294_967_296] {
+    expect roster.register_with_deadline("turner", role, deadline) fails DeadlineError.bad_deadline
+  }
+
+  for limit in [0, -1, 101, 4_294_967_297] {
+    expect roster.register_with_deadline(
+      "turner",
+      role,
+      100,
+      work_limit: limit,
+    ) fails DeadlineError.bad_work_limit
+  }
+
+  expect roster == before
+  turner = roster.register_with_deadline("turner", role, 100, work_limit: 100)
+  expect turner.index == 1 and roster.names_of(roster.timed) == ["turner"]
+  expect roster.essential.has(turner) == (role == :essential)
+}
+
+test "all sixteen tasks may have deadlines, from the least to the most, and need a name each" {
+  var roster = Roster()
+  deadline = each(1, 4_294_967_295)
+  work_limit: Int? = each(none, 1, deadline)
+  for number in 0..16 {
+    _ = roster.register_with_deadline("task {number}", :optional, deadline, work_limit)
+    before = copy roster
+    refusal: RosterError = if number < 15 { :duplicate_name } else { :too_many_tasks }
+    _ = roster.register_with_deadline("task 0", :essential, 7) catch RosterError(error) {
+      expect error == refusal
+    }
+
+    expect roster == before
+  }
+
+  expect roster.timed == roster.everyone
+}
+
+// This wouldn't build if `register` could fail in a new way.
+test "firmware with no deadlines has only two refusals to handle" {
+  var roster = Roster()
+  _ = roster.register("turner", :optional)
+  _ = roster.register("turner", :optional) catch error {
+    match error {
+      :too_many_tasks => expect false
+      :duplicate_name => {}
+    }
+  }
+
+  expect roster.timed.is_empty()
+}
