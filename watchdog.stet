@@ -1,12 +1,14 @@
 // A supervisor that feeds a windowed watchdog only when every task has checked in.
 //
-// A *round* runs from one feed to the next. Each task has to check in at least once in every round.
+// A *round* runs from one feed to the next. Each task has to check in at least once in every round,
+// unless it has a deadline. Then it holds up the feed only while it's late.
 
 pub module
 
 must not panic
 
 import ./board { Board, ResetCause, Ticks, retained_words }
+import ./deadlines { Deadlines }
 import ./record { History, Record }
 import ./recovery
 import ./roster { Roster, Task, TaskSet }
@@ -33,12 +35,14 @@ pub unique type Supervisor {
   pub readonly strikes: Strikes,
   // Progress toward the healthy stretch that forgives them.
   internal readonly healthy_ticks: Ticks = 0,
-  // The tasks that haven't checked in during this round.
+  // The tasks whose check-ins are missing. One with no deadline is here until it checks in during
+  // this round. One with a deadline is here from a poll that finds it late until it checks in.
   pub readonly waiting: TaskSet,
   // The tasks that have begun some work, and haven't checked in since.
   pub readonly running: TaskSet = TaskSet {},
   // The tasks that run in the current mode.
   allowed: TaskSet,
+  internal readonly deadlines: Deadlines,
   // The record's word of suspects, as it was last stored. A hang may stop the supervisor too, so
   // every call stores it, and doesn't wait until the deadline to note who's missing.
   suspects: u64,
@@ -52,7 +56,7 @@ pub unique type Supervisor {
   // What's kept for speed is never out of date.
   claim @allowed == active_in(@mode(), @roster)
   claim @suspects == word_of(@waiting, @running)
-  claim @all_awaited == word_of(@allowed, TaskSet {})
+  claim @all_awaited == word_of(untimed(@allowed, @roster), TaskSet {})
 
 // With no essential task, safe mode would feed the timer while nothing held the temperature.
 pub data NoEssentialTask {}
@@ -68,7 +72,7 @@ pub fn Supervisor.boot(take roster: Roster, policy: Policy = Policy {}) -> Super
     fails NoEssentialTask uses Board {
   claim fails == (old roster).essential.is_empty()
   claim if succeeds {
-    result.waiting == result.active() and result.running.is_empty()
+    result.waiting == untimed(result.active(), result.roster) and result.running.is_empty()
   }
 
   claim Board.feed never called
@@ -77,7 +81,9 @@ pub fn Supervisor.boot(take roster: Roster, policy: Policy = Policy {}) -> Super
   cause = Board.reset_cause()
   found = record.load()
   outcome = recovery.recover(found, cause, roster.everyone, policy)
-  waiting = active_in(recovery.mode_after(outcome.history.strikes, policy), roster)
+  allowed = active_in(recovery.mode_after(outcome.history.strikes, policy), roster)
+  waiting = untimed(allowed, roster)
+  deadlines = Deadlines(roster)
   suspects = word_of(waiting, TaskSet {})
   supervisor = Supervisor {
     roster,
@@ -88,7 +94,8 @@ pub fn Supervisor.boot(take roster: Roster, policy: Policy = Policy {}) -> Super
     failures: outcome.history.failures,
     strikes: outcome.history.strikes,
     waiting,
-    allowed: waiting,
+    allowed,
+    deadlines,
     suspects,
     all_awaited: suspects,
   }
@@ -131,10 +138,18 @@ fn active_in(mode: Mode, roster: Roster) -> TaskSet {
   }
 }
 
+// Those of the tasks that have to check in during every round.
+fn untimed(tasks: TaskSet, roster: Roster) -> TaskSet {
+  TaskSet { bits: tasks.bits & ~roster.timed.bits }
+}
+
+// The tasks that can be late. A resting one never is.
+fn Supervisor.watched(self) -> TaskSet { TaskSet { bits: @allowed.bits & @roster.timed.bits } }
+
 // Call this before each piece of a task's work, and `check_in` after it. A task that hangs in
 // between is then named even if it had already checked in during this round. It returns false if
 // the task must skip its work, as an optional one must in safe mode. That may end at the next poll,
-// so a task that's refused has to try again in time to check in within one window.
+// so a task that's refused has to try again in time to check in within one window, or its deadline.
 pub inline fn Supervisor.begin(edit self, task: Task) -> Bool uses Board {
   require @roster.everyone.has(task)
 
@@ -198,9 +213,10 @@ pub inline fn Supervisor.check_in(edit self, task: Task) uses Board {
   @running.remove(task)
   prove @waiting == without(old @waiting, task) and @running == without(old @running, task)
   record.save_suspects(@suspects)
+  if @roster.timed.has(task) { @deadlines.check_in(@roster, task, Board.elapsed_ticks()) }
 }
 
-// Feeds the timer if its window is open and every task has checked in. Call it on every tick, after
+// Feeds the timer if its window is open and no check-in is missing. Call it on every tick, after
 // that tick's tasks.
 pub inline fn Supervisor.poll(edit self) uses Board {
   claim before Board.feed() {
@@ -215,21 +231,35 @@ pub inline fn Supervisor.poll(edit self) uses Board {
 
   // A check-in counts toward one feed only.
   claim Board.feed.calls.size <= 1
-  claim @waiting == if Board.feed called { @active() } else { old @waiting }
+  claim untimed(@waiting, @roster)
+    == untimed(if Board.feed called { @active() } else { old @waiting }, @roster)
 
   claim @running == old @running
 
   // A poll may end safe mode, but never rests a task.
   claim (old @allowed).bits & ~@allowed.bits == 0
 
-  if not @waiting.is_empty() { return }
+  has_deadlines = not @roster.timed.is_empty()
+  if not has_deadlines and not @waiting.is_empty() { return }
   elapsed = Board.elapsed_ticks()
-  if not Board.feed_window().has(elapsed) { return }
+
+  // Any poll may be the last before a reset, so even one that can't feed notes who's late.
+  if has_deadlines { @await_late(elapsed) }
+  if not @waiting.is_empty() or not Board.feed_window().has(elapsed) { return }
 
   Board.feed()
+  if has_deadlines { @deadlines.feed(@roster, @watched(), elapsed) }
   if @strikes > 0 { @count_healthy(elapsed) }
-  @waiting = @allowed
+  @waiting = untimed(@allowed, @roster)
   @suspects = if @running.is_empty() { @all_awaited } else { word_of(@waiting, @running) }
+  record.save_suspects(@suspects)
+}
+
+inline fn Supervisor.await_late(edit self, elapsed: Ticks) {
+  waiting = @waiting.union(@deadlines.late(@watched(), elapsed))
+  if waiting == @waiting { return }
+  @waiting = waiting
+  @suspects = word_of(@waiting, @running)
   record.save_suspects(@suspects)
 }
 
@@ -243,7 +273,7 @@ inline fn Supervisor.count_healthy(edit self, ticks: Ticks) {
   @healthy_ticks = 0
   @strikes = recovery.forgive(@strikes, @policy)
   @allowed = active_in(recovery.mode_after(@strikes, @policy), @roster)
-  @all_awaited = word_of(@allowed, TaskSet {})
+  @all_awaited = word_of(untimed(@allowed, @roster), TaskSet {})
   record.save_history(History { failures: @failures, strikes: @strikes })
 }
 

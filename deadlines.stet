@@ -1,0 +1,51 @@
+// When each task that has a deadline becomes late.
+//
+// The only clock is the watchdog's timer, which starts again at each feed. So these times count
+// from the last feed too, and each feed brings them nearer. Nothing grows with the time that the
+// machine has run, so nothing can wrap.
+
+must not panic
+
+import ./board { Ticks }
+import ./roster { Roster, Task, TaskSet, max_tasks }
+
+// A reading of the timer plus a deadline.
+type Due = Int where 0 <= it <= 2 * 0xffff_ffff
+
+// For each task, the last reading of the timer at which it's in time.
+pub type Deadlines { pub readonly due: [Due; max_tasks] }
+
+// The timer starts with the machine, so the time that the boot took counts.
+pub fn Deadlines.new(roster: Roster) -> Deadlines {
+  var due: [Due; max_tasks] = [0; max_tasks]
+  for index in 0..max_tasks { due[index] = Int(roster.limits[index].deadline) }
+  Deadlines { due }
+}
+
+pub fn Deadlines.check_in(edit self, roster: Roster, task: Task, elapsed: Ticks) {
+  @due[task.index] = Int(elapsed) + Int(roster.limits[task.index].deadline)
+}
+
+// Which of these tasks are late.
+pub fn Deadlines.late(self, watched: TaskSet, elapsed: Ticks) -> TaskSet {
+  var bits = u16(0)
+  for index in 0..max_tasks {
+    if elapsed > @due[index] { bits |= u16(1) << index }
+  }
+
+  TaskSet { bits: bits & watched.bits }
+}
+
+// The timer has been fed at this reading. Tasks that weren't watched start afresh, since this may
+// be the feed that ends their rest.
+pub fn Deadlines.feed(edit self, roster: Roster, watched: TaskSet, elapsed: Ticks) {
+  proved require @late(watched, elapsed).is_empty()
+
+  for index in 0..max_tasks {
+    @due[index] = if (watched.bits >> index) & 1 == 1 {
+      @due[index] - elapsed
+    } else {
+      Int(roster.limits[index].deadline)
+    }
+  }
+}

@@ -1,0 +1,166 @@
+// Tasks with deadlines, at the incubator's timings. The numbered cases are the ticket's.
+
+import ../board { Board, Window }
+import ../chip { Chip }
+import ../roster { Role, Roster, Task }
+import ../watchdog { Supervisor }
+
+// What a task does on one tick.
+type Act = nothing | begin | check_in | both
+
+fn idle(_now: Int) -> Act { :nothing }
+fn busy(_now: Int) -> Act { :both }
+
+fn only_at(now: Int, tick: Int, act: Act) -> Act {
+  if now == tick { act } else { :nothing }
+}
+
+// Firmware with a thermostat that has no deadline, and a turner that has one.
+type Rig {
+  chip: Chip,
+  supervisor: Supervisor,
+  thermostat: Task,
+  turner: Task,
+  // These count from the latest start.
+  now: Int = 0,
+  last_feed: Int = 0,
+}
+
+fn Rig.new(deadline: Int, work_limit: Int? = none, role: Role = :optional) -> Rig {
+  var chip = Chip(Window { opens: 20, closes: 60 }), roster = Roster()
+  thermostat = roster.register("thermostat", :essential)
+  turner = roster.register_with_deadline("turner", role, deadline, work_limit)
+  supervisor = with Board = edit chip { Supervisor.boot(roster) }
+  Rig { chip, supervisor, thermostat, turner }
+}
+
+fn Rig.act(edit self, task: Task, act: Act) {
+  with Board = edit @chip {
+    if act is :begin | :both and not @supervisor.begin(task) { return }
+    if act is :check_in | :both { @supervisor.check_in(task) }
+  }
+}
+
+// Runs up to and including this tick's poll, or until a reset.
+fn Rig.run(edit self, until: Int, thermostat: fn(Int) -> Act, turner: fn(Int) -> Act) {
+  while @chip.is_running and @now <= until {
+    @act(@thermostat, thermostat(@now))
+    @act(@turner, turner(@now))
+    with Board = edit @chip { @supervisor.poll() }
+    if @chip.elapsed == 0 { @last_feed = @now }
+    @chip.tick()
+    @now += 1
+  }
+}
+
+// Runs until a reset, and boots again. Returns the ticks of the last feed and of the reset.
+fn Rig.run_out(edit self, thermostat: fn(Int) -> Act, turner: fn(Int) -> Act) -> (Int, Int) {
+  @run(1_000_000, thermostat, turner)
+  expect not @chip.is_running
+  ticks = (@last_feed, @now)
+  @reboot()
+  ticks
+}
+
+fn Rig.reboot(edit self) {
+  @chip.restart()
+  @supervisor = with Board = edit @chip { Supervisor.boot(@supervisor.roster) }
+  @now = 0
+  @last_feed = 0
+}
+
+fn Rig.fail_times(edit self, times: Int) {
+  for _ in 0..times { _ = @run_out(idle, idle) }
+}
+
+fn Rig.missing(self) -> List<Text> { @supervisor.roster.names_of(@supervisor.blame.missing) }
+fn Rig.running(self) -> List<Text> { @supervisor.roster.names_of(@supervisor.blame.running) }
+
+test "case 2: a silent task stops the feeds just after its deadline, and is named" {
+  (deadline, ticks) = each((100, (100, 161)), (99, (80, 141)))
+  var rig = Rig(deadline)
+  expect rig.run_out(busy, idle) == ticks
+  expect rig.supervisor.failures == 1 and rig.missing() == ["turner"] and rig.running() == []
+}
+
+test "case 2: a late task that checks in before the reset is no longer late" {
+  var rig = Rig(100)
+  rig.run(130, busy, now => only_at(now, 130, :check_in))
+  expect rig.last_feed == 130
+  expect rig.run_out(busy, idle) == (230, 291) and rig.supervisor.failures == 1
+}
+
+test "case 4: a task that's in time is named only if it's at work" {
+  act: Act = each(:nothing, :begin)
+  var rig = Rig(1000)
+  (_, reset) =
+    rig.run_out(now => if now <= 50 { :both } else { :nothing }, now => only_at(now, 100, act))
+
+  expect reset == 121
+  expect rig.missing() == if act == :begin { ["thermostat", "turner"] } else { ["thermostat"] }
+  expect rig.running() == if act == :begin { ["turner"] } else { [] }
+}
+
+test "a late task is named even if another had already stopped the feeds" {
+  deadline = each(59, 60)
+  var rig = Rig(deadline)
+  expect rig.run_out(idle, idle) == (0, 61)
+  expect rig.missing() == if deadline == 59 { ["thermostat", "turner"] } else { ["thermostat"] }
+}
+
+test "the blame goes by the last poll, and by any check-in since" {
+  var rig = Rig(10)
+  last_poll = each(10, 11)
+  act: Act = each(:nothing, :check_in)
+  rig.run(last_poll, busy, idle)
+  rig.act(rig.turner, act)
+  while rig.chip.is_running { rig.chip.tick() }
+  rig.reboot()
+  expect rig.missing() == if last_poll == 11 and act == :nothing { ["turner"] } else { [] }
+}
+
+test "the time that a boot takes counts toward a deadline" {
+  var rig = Rig(99)
+  for _ in 0..30 { rig.chip.tick() }
+  rig.supervisor = with Board = edit rig.chip { Supervisor.boot(rig.supervisor.roster) }
+  rig.now = 30
+  expect rig.run_out(busy, idle) == (90, 151)
+}
+
+test "case 7: a rested task has its whole deadline from the end of safe mode" {
+  var rig = Rig(90), finishes = -1
+  rig.fail_times(3)
+  for now in 0..=150_000 {
+    expect (rig.supervisor.mode() == :safe) == (now <= 72_000)
+    expect (rig.supervisor.strikes == 0) == (now > 144_000)
+    if now % 60 == 0 and with Board = edit rig.chip { rig.supervisor.begin(rig.turner) } {
+      finishes = now + 30
+    }
+
+    rig.run(now, busy, _ => only_at(now, finishes, :check_in))
+  }
+
+  expect rig.chip.is_running
+}
+
+test "a check-in while resting doesn't move the deadline that safe mode's end gives" {
+  var rig = Rig(99)
+  rig.fail_times(3)
+  tick = each(0, 71_990, 72_000)
+  expect rig.run_out(busy, now => only_at(now, tick, :check_in)) == (72_080, 72_141)
+}
+
+test "an essential task's deadline runs on through the end of safe mode" {
+  var rig = Rig(100, role: :essential)
+  rig.fail_times(3)
+  ticks = rig.run_out(busy, now => if now <= 71_950 { :both } else { :nothing })
+  expect ticks == (72_040, 72_101) and rig.missing() == ["turner"]
+}
+
+test "a damaged record can't clear a task that has a deadline" {
+  var rig = Rig(1000)
+  rig.run(100, idle, idle)
+  rig.chip.damage(0, 1)
+  rig.reboot()
+  expect rig.supervisor.found_damage and rig.missing() == ["thermostat", "turner"]
+}
