@@ -178,6 +178,7 @@ pub inline fn Supervisor.begin(edit self, task: Task) -> Bool uses Board {
   @suspects ^= task.flips
   @running.add(task)
   record.save_suspects(@suspects)
+  if @roster.timed.has(task) { @deadlines.begin(@roster, task, Board.elapsed_ticks()) }
   true
 }
 

@@ -164,3 +164,53 @@ test "a damaged record can't clear a task that has a deadline" {
   rig.reboot()
   expect rig.supervisor.found_damage and rig.missing() == ["thermostat", "turner"]
 }
+
+// Begins on each hour, and checks in this many ticks later.
+fn hourly(now: Int, work: Int) -> Act {
+  if now < 72_000 {
+    :nothing
+  } else if now % 72_000 == 0 {
+    :begin
+  } else {
+    only_at(now % 72_000, work, :check_in)
+  }
+}
+
+// test/hatch.stet runs all three weeks of it.
+test "case 1: an hourly turner with a slow motor causes no reset" {
+  var rig = Rig(78_000, work_limit: 600)
+  rig.run(300_000, busy, now => hourly(now, 400))
+  expect rig.chip.is_running and rig.last_feed == 300_000
+}
+
+test "case 3: beginning again doesn't restart the work limit" {
+  var rig = Rig(78_000, work_limit: 600)
+  expect rig.run_out(busy, now => if now >= 1000 { :begin } else { :nothing }) == (1600, 1661)
+  expect rig.missing() == ["turner"] and rig.running() == ["turner"]
+}
+
+test "exactly the work limit is in time, and one tick more isn't" {
+  (limit, last_feed) = each((600, 72_600), (599, 72_580))
+  var rig = Rig(78_000, limit)
+  expect rig.run_out(busy, now => only_at(now, 72_000, :begin)) == (last_feed, last_feed + 61)
+}
+
+test "work that runs over its limit is no failure if it ends before the reset" {
+  work = each(660, 661)
+  var rig = Rig(78_000, work_limit: 600)
+  rig.run(100_000, busy, now => hourly(now, work))
+  expect rig.chip.is_running == (work == 660)
+}
+
+test "beginning doesn't put off the deadline" {
+  work_limit: Int? = each(none, 50, 100)
+  var rig = Rig(100, work_limit)
+  expect rig.run_out(busy, now => only_at(now, 90, :begin)) == (100, 161)
+}
+
+test "work that safe mode refuses doesn't start the work limit" {
+  var rig = Rig(1000, work_limit: 10)
+  rig.fail_times(3)
+  expect rig.run_out(busy, now => if now <= 72_000 { :begin } else { :nothing }) == (73_000, 73_061)
+  expect rig.running() == []
+}
