@@ -33,8 +33,11 @@ pub unique type Supervisor {
   pub readonly failures: FailureCount,
   // How many of those haven't been forgiven.
   pub readonly strikes: Strikes,
-  // Progress toward the healthy stretch that forgives them.
+  // Progress toward the healthy stretch that forgives them. It stops at the stretch's length.
   internal readonly healthy_ticks: Ticks = 0,
+  // The tasks with deadlines that run, and haven't checked in since the stretch began. Any other
+  // task that runs has checked in before each feed.
+  internal readonly unheard: TaskSet,
   // The tasks whose check-ins are missing. One with no deadline is here until it checks in during
   // this round. One with a deadline is here from a poll that finds it late until it checks in.
   pub readonly waiting: TaskSet,
@@ -83,6 +86,7 @@ pub fn Supervisor.boot(take roster: Roster, policy: Policy = Policy {}) -> Super
   outcome = recovery.recover(found, cause, roster.everyone, policy)
   allowed = active_in(recovery.mode_after(outcome.history.strikes, policy), roster)
   waiting = untimed(allowed, roster)
+  unheard = timed(allowed, roster)
   deadlines = Deadlines(roster)
   suspects = word_of(waiting, TaskSet {})
   supervisor = Supervisor {
@@ -93,6 +97,7 @@ pub fn Supervisor.boot(take roster: Roster, policy: Policy = Policy {}) -> Super
     blame: outcome.blame,
     failures: outcome.history.failures,
     strikes: outcome.history.strikes,
+    unheard,
     waiting,
     allowed,
     deadlines,
@@ -143,8 +148,12 @@ fn untimed(tasks: TaskSet, roster: Roster) -> TaskSet {
   TaskSet { bits: tasks.bits & ~roster.timed.bits }
 }
 
+fn timed(tasks: TaskSet, roster: Roster) -> TaskSet {
+  TaskSet { bits: tasks.bits & roster.timed.bits }
+}
+
 // The tasks that can be late. A resting one never is.
-fn Supervisor.watched(self) -> TaskSet { TaskSet { bits: @allowed.bits & @roster.timed.bits } }
+fn Supervisor.watched(self) -> TaskSet { timed(@allowed, @roster) }
 
 // Call this before each piece of a task's work, and `check_in` after it. A task that hangs in
 // between is then named even if it had already checked in during this round. It returns false if
@@ -214,7 +223,10 @@ pub inline fn Supervisor.check_in(edit self, task: Task) uses Board {
   @running.remove(task)
   prove @waiting == without(old @waiting, task) and @running == without(old @running, task)
   record.save_suspects(@suspects)
-  if @roster.timed.has(task) { @deadlines.check_in(@roster, task, Board.elapsed_ticks()) }
+  if @roster.timed.has(task) {
+    @deadlines.check_in(@roster, task, Board.elapsed_ticks())
+    @unheard.remove(task)
+  }
 }
 
 // Feeds the timer if its window is open and no check-in is missing. Call it on every tick, after
@@ -266,14 +278,15 @@ inline fn Supervisor.await_late(edit self, elapsed: Ticks) {
 
 inline fn Supervisor.count_healthy(edit self, ticks: Ticks) {
   total = Int(@healthy_ticks) + Int(ticks)
-  if total < @policy.healthy_stretch {
-    @healthy_ticks = u32(total)
+  if total < @policy.healthy_stretch or not @unheard.is_empty() {
+    @healthy_ticks = u32(min(total, Int(@policy.healthy_stretch)))
     return
   }
 
   @healthy_ticks = 0
   @strikes = recovery.forgive(@strikes, @policy)
   @allowed = active_in(recovery.mode_after(@strikes, @policy), @roster)
+  @unheard = @watched()
   @all_awaited = word_of(untimed(@allowed, @roster), TaskSet {})
   record.save_history(History { failures: @failures, strikes: @strikes })
 }

@@ -1,6 +1,6 @@
 // Tasks with deadlines, at the incubator's timings. The numbered cases are the ticket's.
 
-import ../board { Board, Window }
+import ../board { Address, Board, Ticks, Window }
 import ../chip { Chip }
 import ../roster { Role, Roster, Task }
 import ../watchdog { Supervisor }
@@ -213,4 +213,85 @@ test "work that safe mode refuses doesn't start the work limit" {
   rig.fail_times(3)
   expect rig.run_out(busy, now => if now <= 72_000 { :begin } else { :nothing }) == (73_000, 73_061)
   expect rig.running() == []
+}
+
+test "case 5: a dead turner brings safe mode, though its deadline is over an hour" {
+  var rig = Rig(78_000)
+  for failures in 1..=3 {
+    expect rig.run_out(busy, idle).1 == 78_061 and rig.supervisor.failures == failures
+    expect (rig.supervisor.mode() == :safe) == (failures == 3)
+  }
+
+  rig.run(71_999, busy, idle)
+  expect rig.supervisor.mode() == :safe
+  rig.run(72_000, busy, idle)
+  expect rig.supervisor.mode() == :normal
+  expect rig.run_out(busy, idle).1 == 150_061
+  expect rig.supervisor.failures == 4 and rig.supervisor.mode() == :safe
+}
+
+test "case 6: a failure is forgiven at the first feed after every task has checked in" {
+  var rig = Rig(100_000)
+  rig.fail_times(1)
+  rig.run(80_019, busy, now => only_at(now, 80_010, :check_in))
+  expect rig.supervisor.strikes == 1
+  rig.run(80_020, busy, idle)
+  expect rig.supervisor.strikes == 0
+}
+
+test "the next stretch begins at the feed that ends one, and needs check-ins of its own" {
+  var rig = Rig(200_000, role: :essential)
+  rig.fail_times(3)
+  rig.run(80_019, busy, idle)
+  expect rig.supervisor.mode() == :safe
+  rig.run(80_020, busy, busy)
+  expect rig.supervisor.mode() == :normal
+
+  (check_in, forgiven) = each((80_021, 152_020), (160_001, 160_020))
+  rig.run(forgiven - 1, busy, now => only_at(now, check_in, :check_in))
+  expect rig.supervisor.strikes == 2
+  rig.run(forgiven, busy, idle)
+  expect rig.supervisor.strikes == 0
+}
+
+test "a check-in while resting doesn't count toward ending probation" {
+  var rig = Rig(100_000)
+  rig.fail_times(3)
+  _ = rig.run_out(busy, now => only_at(now, 72_000, :check_in))
+  expect rig.supervisor.mode() == :safe
+}
+
+// Time passes in large steps on this board, so that a test can reach 2^32 ticks and more.
+type FastBoard { elapsed: Ticks = 0, feeds: Int = 0 }
+
+FastBoard is Board {
+  forward reset_cause, clear_reset_cause, load, store
+
+  fn feed_window(self) -> Window { Window { opens: 1, closes: Ticks.max_value() } }
+  fn elapsed_ticks(self) -> Ticks { @elapsed }
+
+  fn feed(edit self) {
+    @elapsed = 0
+    @feeds += 1
+  }
+}
+
+test "the longest deadline stays exact, and holds up forgiving, over many times 2^32 ticks" {
+  var rig = Rig(4_294_967_295, work_limit: 4_294_967_295), board = FastBoard {}
+  rig.fail_times(1)
+  third = u32(4_294_967_295 / 3)
+  overrun = u32(each(0, 1))
+  for round in 1..=30 {
+    board.elapsed = third + if round == 30 { overrun } else { 0 }
+    with Board = edit rig.chip, Board = edit board {
+      if round % 3 == 0 and round < 30 { rig.supervisor.check_in(rig.turner) }
+      expect rig.supervisor.begin(rig.turner)
+      rig.supervisor.check_in(rig.thermostat)
+      rig.supervisor.poll()
+    }
+
+    expect rig.supervisor.strikes == Int(round < 3)
+  }
+
+  expect board.feeds == 30 - overrun
 }
