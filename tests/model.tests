@@ -1,9 +1,9 @@
-// Compares the supervisor and the chip with a plain model, which is written from SPEC.md and
-// README.md and uses no bits, checksums or retained memory.
+// Compares the supervisor and the chip with a plain model, which is written from SPEC.md, NOTES.md
+// and README.md and uses no bits, checksums or retained memory.
 
 import ../board { Board, Window }
 import ../chip { Chip }
-import ../roster { Roster, Task }
+import ../roster { Role, Roster, Task }
 import ../watchdog { Policy, Supervisor }
 
 const opens = 2
@@ -13,10 +13,23 @@ const healthy_stretch = 6
 
 type Job = heat | turn | show
 
+type Span = Int where 1 <= it <= 14
+
+data Timing { deadline: Span, work_limit: Span? } where (work_limit else deadline) <= deadline
+
+type Timings = [Timing?; 3]
+
 type Model {
+  timings: Timings,
   elapsed: Int = 0,
+  // These times are ticks since the machine started.
+  now: Int = 0,
+  silent_since: [Int; 3] = [0; 3],
+  at_work_since: [Int?; 3] = [none; 3],
+  // Who has checked in during this round, and during this healthy stretch.
   checked_in: Set<Job> = Set(),
-  at_work: Set<Job> = Set(),
+  heard: Set<Job> = Set(),
+  found_late: Set<Job> = Set(),
   is_damaged: Bool = false,
   is_safe: Bool = false,
   failures: Int = 0,
@@ -26,14 +39,46 @@ type Model {
 }
 
 fn Model.runs(self, job: Job) -> Bool { job == :heat or not @is_safe }
-fn Model.awaits(self, job: Job) -> Bool { @runs(job) and not @checked_in.has(job) }
+fn Model.is_at_work(self, job: Job) -> Bool { @at_work_since[Int(job)] is not none }
+
+fn Model.is_late(self, job: Job) -> Bool {
+  timing = @timings[Int(job)] else return false
+  if not @runs(job) { return false }
+  @now - @silent_since[Int(job)] > timing.deadline
+    or (timing.work_limit is some(limit)
+      and @at_work_since[Int(job)] is some(began)
+      and @now - began > limit)
+}
+
+fn Model.awaits(self, job: Job) -> Bool {
+  if @timings[Int(job)] is not none { return @found_late.has(job) }
+  @runs(job) and not @checked_in.has(job)
+}
+
+fn Model.begin(edit self, job: Job) {
+  if @runs(job) and not @is_at_work(job) { @at_work_since[Int(job)] = @now }
+}
+
+fn Model.check_in(edit self, job: Job) {
+  @checked_in.add(job)
+  @heard.add(job)
+  _ = @found_late.swap_remove(job)
+  @silent_since[Int(job)] = @now
+  @at_work_since[Int(job)] = none
+}
 
 fn Model.poll(edit self) {
+  @found_late = Set.of(Job.all.filter(job => @is_late(job)))
   if @elapsed < opens or Job.all.any(job => @awaits(job)) { return }
   @healthy += @elapsed
   @elapsed = 0
   @checked_in = Set()
-  if @healthy >= healthy_stretch {
+  if @healthy >= healthy_stretch and Job.all.all(job => @heard.has(job) or not @runs(job)) {
+    for job in Job.all {
+      if not @runs(job) { @silent_since[Int(job)] = @now }
+    }
+
+    @heard = Set()
     @strikes = if @is_safe { strike_limit - 1 } else { 0 }
     @is_safe = false
     @healthy = 0
@@ -41,24 +86,40 @@ fn Model.poll(edit self) {
 }
 
 fn Model.reboot(edit self, by_watchdog: Bool) {
-  if @is_damaged { self = Model { is_damaged: true, strikes: strike_limit } }
+  if @is_damaged {
+    self = Model { timings: @timings, is_damaged: true, strikes: strike_limit }
+  }
+
   if by_watchdog {
-    suspects = Job.all.filter(job => @is_damaged or @awaits(job) or @at_work.has(job))
+    suspects = Job.all.filter(job => @is_damaged or @awaits(job) or @is_at_work(job))
     @missing = suspects.map(job => copy job.name)
     @failures += 1
     @strikes += 1
   }
 
   is_safe = @strikes >= strike_limit
-  self = Model { is_safe, failures: @failures, strikes: @strikes, missing: @missing }
+  self = Model {
+    timings: @timings,
+    is_safe,
+    failures: @failures,
+    strikes: @strikes,
+    missing: @missing,
+  }
 }
 
 type Machine { chip: Chip, supervisor: Supervisor, tasks: List<Task> }
 
-fn Machine.boot(take chip: Chip) -> Machine {
+fn Machine.boot(take chip: Chip, timings: Timings) -> Machine {
   var roster = Roster(), tasks = List<Task>()
   for job in Job.all {
-    tasks.push(roster.register(job.name, if job == :heat { :essential } else { :optional }))
+    role: Role = if job == :heat { :essential } else { :optional }
+    tasks.push(
+      if timings[Int(job)] is some(timing) {
+        roster.register_with_deadline(job.name, role, timing.deadline, timing.work_limit)
+      } else {
+        roster.register(job.name, role)
+      }
+    )
   }
 
   chip.restart()
@@ -74,12 +135,11 @@ fn make(move: Move, edit machine: Machine, edit model: Model) {
     :begin(job) => {
       may_run = with Board = edit machine.chip { machine.supervisor.begin(machine.tasks[Int(job)]) }
       expect may_run == model.runs(job)
-      if model.runs(job) { model.at_work.add(job) }
+      model.begin(job)
     }
     :check_in(job) => {
       with Board = edit machine.chip { machine.supervisor.check_in(machine.tasks[Int(job)]) }
-      model.checked_in.add(job)
-      _ = model.at_work.swap_remove(job)
+      model.check_in(job)
     }
     :poll => {
       with Board = edit machine.chip { machine.supervisor.poll() }
@@ -88,6 +148,7 @@ fn make(move: Move, edit machine: Machine, edit model: Model) {
     :tick => {
       machine.chip.tick()
       model.elapsed += 1
+      model.now += 1
     }
     :cut_power => machine.chip.cut_power()
     :damage_and_cut_power => {
@@ -101,13 +162,14 @@ fn make(move: Move, edit machine: Machine, edit model: Model) {
   is_down = has_timed_out or move is :cut_power | :damage_and_cut_power
   expect machine.chip.is_running == not is_down
   if is_down {
-    machine = Machine.boot(machine.chip)
+    machine = Machine.boot(machine.chip, model.timings)
     expect machine.supervisor.found_damage == model.is_damaged
     model.reboot(has_timed_out)
   }
 
   expect Int(machine.chip.elapsed) == model.elapsed
   expect machine.supervisor.failures == model.failures
+  expect machine.supervisor.strikes == min(model.strikes, strike_limit)
   expect (machine.supervisor.mode() == :safe) == model.is_safe
   expect machine.supervisor.roster.names_of(machine.supervisor.blame.missing) == model.missing
 }
@@ -117,8 +179,14 @@ fn make(move: Move, edit machine: Machine, edit model: Model) {
 type Step = one(Move) | ticks(Run)
 data Run { length: Int, silent: Job? } where 1 <= length <= 12
 
-test "the supervisor agrees with a plain model" (steps: List<Step>) {
-  var machine = Machine.boot(Chip(Window { opens, closes })), model = Model {}
+test "the supervisor agrees with a plain model" (steps: List<Step>) { compare([none; 3], steps) }
+
+test "it agrees when any of the tasks have deadlines" (timings: Timings, steps: List<Step>) {
+  compare(timings, steps)
+}
+
+fn compare(timings: Timings, steps: [Step]) {
+  var machine = Machine.boot(Chip(Window { opens, closes }), timings), model = Model { timings }
   for step in steps {
     match step {
       :one(move) => make(move, edit machine, edit model)

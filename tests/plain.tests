@@ -64,6 +64,12 @@ pub data PlainSupervisor {
   healthy_ticks: Int = 0,
   waiting: TaskSet = TaskSet {},
   running: TaskSet = TaskSet {},
+  // The tasks that have checked in during this healthy stretch.
+  heard: TaskSet = TaskSet {},
+  // These times are ticks since the machine started.
+  last_feed: Int = 0,
+  silent_since: [Int; 16] = [0; 16],
+  began: [Int; 16] = [0; 16],
 }
 
 pub fn PlainSupervisor.boot(roster: Roster, policy: Policy = Policy {}) -> PlainSupervisor {
@@ -86,7 +92,7 @@ fn PlainSupervisor.carry_on(edit self, record: Record, has_failed: Bool) {
     @history.strikes = min(@history.strikes + 1, @policy.strike_limit)
   }
 
-  @waiting = @active()
+  @start_round()
   save_history(History { ..@history, is_counted: has_failed })
   save_blame(1, @blame)
   Board.clear_reset_cause()
@@ -104,7 +110,7 @@ fn PlainSupervisor.start_again(edit self, is_watchdog_reset: Bool) {
     @blame.missing = @roster.everyone
   }
 
-  @waiting = @active()
+  @start_round()
   Board.store(
     2,
     if has_failed { failure_mark } else if is_new { first_boot_mark } else { damage_mark },
@@ -121,10 +127,23 @@ pub fn PlainSupervisor.active(self) -> TaskSet {
   if @is_safe() { @roster.essential } else { @roster.everyone }
 }
 
+fn PlainSupervisor.start_round(edit self) { @waiting.bits = @active().bits & ~@roster.timed.bits }
+fn PlainSupervisor.now(self) -> Int { @last_feed + Board.elapsed_ticks() }
+
+fn PlainSupervisor.is_late(self, index: Int) -> Bool {
+  limits = @roster.limits[index]
+  has(@roster.timed, index)
+    and has(@active(), index)
+    and (@now() - @silent_since[index] > limits.deadline
+      or (has(@running, index) and @now() - @began[index] > limits.work))
+}
+
+fn has(tasks: TaskSet, index: Int) -> Bool { (tasks.bits >> index) % 2 == 1 }
 fn bit_of(task: Task) -> u16 { u16(1) << task.index }
 
 pub fn PlainSupervisor.begin(edit self, task: Task) -> Bool {
   if @active().bits & bit_of(task) == 0 { return false }
+  if not has(@running, task.index) { @began[task.index] = @now() }
   @running.bits |= bit_of(task)
   @save_suspects()
   true
@@ -133,23 +152,37 @@ pub fn PlainSupervisor.begin(edit self, task: Task) -> Bool {
 pub fn PlainSupervisor.check_in(edit self, task: Task) {
   @waiting.bits &= ~bit_of(task)
   @running.bits &= ~bit_of(task)
+  @heard.bits |= bit_of(task)
+  @silent_since[task.index] = @now()
   @save_suspects()
 }
 
 pub fn PlainSupervisor.poll(edit self) {
+  before = @waiting
+  for index in 0..16 {
+    if @is_late(index) { @waiting.bits |= u16(1) << index }
+  }
+
+  if @waiting != before { @save_suspects() }
   elapsed = Board.elapsed_ticks()
   allowed = Board.feed_window()
   if @waiting.bits != 0 or elapsed < allowed.opens or elapsed > allowed.closes { return }
 
   Board.feed()
+  @last_feed += elapsed
   if @history.strikes > 0 { @count_healthy(elapsed) }
-  @waiting = @active()
+  @start_round()
   @save_suspects()
 }
 
 fn PlainSupervisor.count_healthy(edit self, ticks: Ticks) {
   @healthy_ticks += ticks
-  if @healthy_ticks < @policy.healthy_stretch { return }
+  if @healthy_ticks < @policy.healthy_stretch or @active().bits & ~@heard.bits != 0 { return }
+  for index in 0..16 {
+    if not has(@active(), index) { @silent_since[index] = @last_feed }
+  }
+
+  @heard = TaskSet {}
   @healthy_ticks = 0
   @history.strikes = if @is_safe() { @policy.strike_limit - 1 } else { 0 }
   save_history(@history)

@@ -5,7 +5,7 @@ import ../board { Address, Board, Window }
 import ../chip { Chip }
 import ../incubator { Fault, Incubator, Job, hour, second }
 import ../record { Record }
-import ../roster { Roster, Task }
+import ../roster { Role, Roster, Task }
 import ../watchdog { Policy, Supervisor }
 
 type Write = feed | clear | store(Address, u64)
@@ -93,12 +93,21 @@ fn Twins.tick(edit self) {
   @plain_chip.tick()
 }
 
-// The first task is essential, and so is each other one whose bit is set.
-fn roster_of(size: Int, essential: u16) -> (Roster, List<Task>) {
+// The first task is essential, and so is each other one whose bit is set. Those that `timings`
+// reaches may have deadlines.
+fn roster_of(size: Int, essential: u16, timings: [Timing?] = []) -> (Roster, List<Task>) {
   var roster = Roster(), tasks = List<Task>()
   for number in 0..size {
     is_essential = number == 0 or (essential >> number) & 1 == 1
-    tasks.push(roster.register("{number}", if is_essential { :essential } else { :optional }))
+    role: Role = if is_essential { :essential } else { :optional }
+    tasks.push(
+      if number < timings.size and timings[number] is some(timing) {
+        work = timing.work + 1
+        roster.register_with_deadline("{number}", role, work + 3 * timing.slack, work)
+      } else {
+        roster.register("{number}", role)
+      }
+    )
   }
 
   (roster, tasks)
@@ -106,6 +115,8 @@ fn roster_of(size: Int, essential: u16) -> (Roster, List<Task>) {
 
 type Index = Int where 0 <= it < 16
 type Few = Int where 0 <= it <= 8
+
+data Timing { work: Few, slack: Few }
 
 // In a round, the tasks take turns, apart from one that may sit it out.
 type Step =
@@ -121,9 +132,17 @@ type Step =
 
 data Setup { last_task: Index, essential: u16, opens: Few, width: Few, limit: Few, stretch: Few }
 
-// The calls may overlap, repeat, or come after a reset.
 test "the supervisor makes the same writes as the plain one" (setup: Setup, steps: List<Step>) {
-  (roster, tasks) = roster_of(setup.last_task + 1, setup.essential)
+  compare(setup, [], steps)
+}
+
+test "it does so with deadlines too" (setup: Setup, timings: [Timing?; 16], steps: List<Step>) {
+  compare(setup, timings, steps)
+}
+
+// The calls may overlap, repeat, or come after a reset.
+fn compare(setup: Setup, timings: [Timing?], steps: [Step]) {
+  (roster, tasks) = roster_of(setup.last_task + 1, setup.essential, timings)
   window = Window { opens: u32(setup.opens), closes: u32(setup.opens + setup.width) }
   policy = Policy { strike_limit: setup.limit / 3 + 1, healthy_stretch: u32(setup.stretch) }
   var twins = Twins.boot(Chip(window), roster, policy)
