@@ -6,6 +6,7 @@
 
 must not panic
 
+import hint
 import ./board { Ticks }
 import ./roster { Roster, Task, TaskSet, max_tasks }
 
@@ -17,6 +18,7 @@ pub type Deadlines { pub readonly due: [Due; max_tasks] }
 
 // The timer starts with the machine, so the time that the boot took counts.
 pub fn Deadlines.new(roster: Roster) -> Deadlines {
+  hint.no_inline()
   var due: [Due; max_tasks] = [0; max_tasks]
   for index in 0..max_tasks { due[index] = Int(roster.limits[index].deadline) }
   Deadlines { due }
@@ -33,6 +35,7 @@ pub fn Deadlines.check_in(edit self, roster: Roster, task: Task, elapsed: Ticks)
 
 // Which of these tasks are late.
 pub fn Deadlines.late(self, watched: TaskSet, elapsed: Ticks) -> TaskSet {
+  hint.no_inline()
   var bits = u16(0)
   for index in 0..max_tasks {
     if elapsed > @due[index] { bits |= u16(1) << index }
@@ -46,6 +49,7 @@ pub fn Deadlines.late(self, watched: TaskSet, elapsed: Ticks) -> TaskSet {
 pub fn Deadlines.feed(edit self, roster: Roster, watched: TaskSet, elapsed: Ticks) {
   proved require @late(watched, elapsed).is_empty()
 
+  hint.no_inline()
   for index in 0..max_tasks {
     @due[index] = if (watched.bits >> index) & 1 == 1 {
       @due[index] - elapsed

@@ -7,6 +7,7 @@ pub module
 
 must not panic
 
+import hint
 import ./board { Board, ResetCause, Ticks, retained_words }
 import ./deadlines { Deadlines }
 import ./record { History, Record }
@@ -45,6 +46,8 @@ pub unique type Supervisor {
   pub readonly running: TaskSet = TaskSet {},
   // The tasks that run in the current mode.
   allowed: TaskSet,
+  // Those of them that have no deadline. One test of this keeps them clear of every rarer case.
+  every_round: TaskSet,
   internal readonly deadlines: Deadlines,
   // The record's word of suspects, as it was last stored. A hang may stop the supervisor too, so
   // every call stores it, and doesn't wait until the deadline to note who's missing.
@@ -58,8 +61,9 @@ pub unique type Supervisor {
 
   // What's kept for speed is never out of date.
   claim @allowed == active_in(@mode(), @roster)
+  claim @every_round == untimed(@allowed, @roster)
   claim @suspects == word_of(@waiting, @running)
-  claim @all_awaited == word_of(untimed(@allowed, @roster), TaskSet {})
+  claim @all_awaited == word_of(@every_round, TaskSet {})
 
 // With no essential task, safe mode would feed the timer while nothing held the temperature.
 pub data NoEssentialTask {}
@@ -100,6 +104,7 @@ pub fn Supervisor.boot(take roster: Roster, policy: Policy = Policy {}) -> Super
     unheard,
     waiting,
     allowed,
+    every_round: waiting,
     deadlines,
     suspects,
     all_awaited: suspects,
@@ -160,7 +165,8 @@ fn Supervisor.watched(self) -> TaskSet { timed(@allowed, @roster) }
 // the task must skip its work, as an optional one must in safe mode. That may end at the next poll,
 // so a task that's refused has to try again in time to check in within one window, or its deadline.
 pub inline fn Supervisor.begin(edit self, task: Task) -> Bool uses Board {
-  require @roster.everyone.has(task)
+  // The first test implies the second. It's there to be shared with the one below.
+  require @every_round.has(task) or @roster.everyone.has(task)
 
   claim Board.feed never called
   claim @waiting == old @waiting
@@ -175,7 +181,11 @@ pub inline fn Supervisor.begin(edit self, task: Task) -> Bool uses Board {
   // Nothing but safe mode keeps a task from its work.
   claim result or @mode() == :safe
 
-  if not @allowed.has(task) { return false }
+  if not @every_round.has(task) {
+    hint.cold_path()
+    if not @allowed.has(task) { return false }
+    @deadlines.begin(@roster, task, Board.elapsed_ticks())
+  }
 
   proof flips_are_right(@waiting, @running, task)
 
@@ -187,12 +197,11 @@ pub inline fn Supervisor.begin(edit self, task: Task) -> Bool uses Board {
   @suspects ^= task.flips
   @running.add(task)
   record.save_suspects(@suspects)
-  if @roster.timed.has(task) { @deadlines.begin(@roster, task, Board.elapsed_ticks()) }
   true
 }
 
 pub inline fn Supervisor.check_in(edit self, task: Task) uses Board {
-  require @roster.everyone.has(task)
+  require @every_round.has(task) or @roster.everyone.has(task)
 
   claim Board.feed never called
   claim every other: Task {
@@ -223,7 +232,8 @@ pub inline fn Supervisor.check_in(edit self, task: Task) uses Board {
   @running.remove(task)
   prove @waiting == without(old @waiting, task) and @running == without(old @running, task)
   record.save_suspects(@suspects)
-  if @roster.timed.has(task) {
+  if not @every_round.has(task) and @allowed.has(task) {
+    hint.cold_path()
     @deadlines.check_in(@roster, task, Board.elapsed_ticks())
     @unheard.remove(task)
   }
@@ -257,13 +267,17 @@ pub inline fn Supervisor.poll(edit self) uses Board {
   elapsed = Board.elapsed_ticks()
 
   // Any poll may be the last before a reset, so even one that can't feed notes who's late.
-  if has_deadlines { @await_late(elapsed) }
+  if has_deadlines {
+    hint.cold_path()
+    @await_late(elapsed)
+  }
+
   if not @waiting.is_empty() or not Board.feed_window().has(elapsed) { return }
 
   Board.feed()
   if has_deadlines { @deadlines.feed(@roster, @watched(), elapsed) }
   if @strikes > 0 { @count_healthy(elapsed) }
-  @waiting = untimed(@allowed, @roster)
+  @waiting = @every_round
   @suspects = if @running.is_empty() { @all_awaited } else { word_of(@waiting, @running) }
   record.save_suspects(@suspects)
 }
@@ -287,7 +301,8 @@ inline fn Supervisor.count_healthy(edit self, ticks: Ticks) {
   @strikes = recovery.forgive(@strikes, @policy)
   @allowed = active_in(recovery.mode_after(@strikes, @policy), @roster)
   @unheard = @watched()
-  @all_awaited = word_of(untimed(@allowed, @roster), TaskSet {})
+  @every_round = untimed(@allowed, @roster)
+  @all_awaited = word_of(@every_round, TaskSet {})
   record.save_history(History { failures: @failures, strikes: @strikes })
 }
 
