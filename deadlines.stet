@@ -18,6 +18,8 @@ pub type Deadlines { pub readonly due: [Due; max_tasks] }
 
 // The timer starts with the machine, so the time that the boot took counts.
 pub fn Deadlines.new(roster: Roster) -> Deadlines {
+  claim every index in 0..max_tasks { result.due[index] == roster.limits[index].deadline }
+
   hint.no_inline()
   var due: [Due; max_tasks] = [0; max_tasks]
   for index in 0..max_tasks { due[index] = Int(roster.limits[index].deadline) }
@@ -35,6 +37,11 @@ pub fn Deadlines.check_in(edit self, roster: Roster, task: Task, elapsed: Ticks)
 
 // Which of these tasks are late.
 pub fn Deadlines.late(self, watched: TaskSet, elapsed: Ticks) -> TaskSet {
+  claim result.bits & ~watched.bits == 0
+  claim every index in 0..max_tasks {
+    has(result, index) == (has(watched, index) and elapsed > @due[index])
+  }
+
   hint.no_inline()
   var bits = u16(0)
   for index in 0..max_tasks {
@@ -49,12 +56,27 @@ pub fn Deadlines.late(self, watched: TaskSet, elapsed: Ticks) -> TaskSet {
 pub fn Deadlines.feed(edit self, roster: Roster, watched: TaskSet, elapsed: Ticks) {
   proved require @late(watched, elapsed).is_empty()
 
+  claim every index in 0..max_tasks {
+    @due[index]
+      == if has(watched, index) {
+        (old @due)[index] - elapsed
+      } else {
+        Int(roster.limits[index].deadline)
+      }
+  }
+
   hint.no_inline()
   for index in 0..max_tasks {
-    @due[index] = if (watched.bits >> index) & 1 == 1 {
+    @due[index] = if has(watched, index) {
       @due[index] - elapsed
     } else {
       Int(roster.limits[index].deadline)
     }
   }
+}
+
+fn has(tasks: TaskSet, index: Int) -> Bool {
+  require 0 <= index < max_tasks
+
+  tasks.bits & (u16(1) << index) != 0
 }

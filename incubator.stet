@@ -111,6 +111,7 @@ pub type Incubator {
   claim @supervisor.roster.essential.has(task_of(:thermostat))
   claim @supervisor.roster.everyone == staff.roster.everyone
   claim @supervisor.roster.essential == staff.roster.essential
+  claim @supervisor.roster.timed.is_empty()
   claim @supervisor.policy == Policy {}
   claim @supervisor.is_saved_in(@chip.memory) and @chip.cause == :power_on
 
@@ -177,6 +178,7 @@ fn boot(edit chip: Chip) -> Supervisor {
     and result.waiting == result.active()
   claim result.roster.everyone == staff.roster.everyone
     and result.roster.essential == staff.roster.essential
+    and result.roster.timed.is_empty()
   claim if record.decode(old chip.memory) is :intact(saved)
       and not saved.history.is_counted
       and old chip.cause == :too_late {
@@ -419,6 +421,7 @@ inline fn Incubator.run_if_due(edit self, job: Job, fault: Fault?) {
 
   if @now % job.period != 0 or @volatile.is_frozen or @volatile.is_stalled[Int(job)] { return }
   task = task_of(job)
+  prove @supervisor.roster.everyone.has(task) and not @supervisor.roster.timed.has(task)
   may_run = with Board = edit @chip { @supervisor.begin(task) }
   if not may_run { return }
 

@@ -28,6 +28,22 @@ fn take_step(edit supervisor: Supervisor, edit chip: Chip, step: Step) {
     }
   }
 
+  // An awaited task holds up the feed until it checks in. One with no deadline is awaited after
+  // each.
+  claim every task: Task {
+    if (old supervisor.waiting).has(task) and step != :check_in(task) {
+      supervisor.waiting.has(task) and chip.elapsed >= old chip.elapsed
+    }
+  }
+
+  claim every task: Task {
+    if chip.elapsed < old chip.elapsed
+        and supervisor.active().has(task)
+        and not supervisor.roster.timed.has(task) {
+      supervisor.waiting.has(task)
+    }
+  }
+
   // The record is up to date after every step.
   claim if old chip.is_running and is_saved(old supervisor, old chip) { is_saved(supervisor, chip) }
 
@@ -56,8 +72,9 @@ pub fn poll_is_harmless(edit supervisor: Supervisor, edit chip: Chip) {
 
 // Tasks that keep to time never cause a reset. If the supervisor is polled before each tick and the
 // chip resets, then some task is still awaited, and any such task has been silent for longer than
-// the window. This follows one task, which may be any, and returns the length of its silence. That
-// includes the time that the boot took, but not the time for which safe mode rested it.
+// the window. This follows any one task that has no deadline, and returns the length of its
+// silence. That includes the time that the boot took, but not the time for which safe mode rested
+// it.
 pub fn run_polled(
   edit supervisor: Supervisor,
   edit chip: Chip,
@@ -66,13 +83,20 @@ pub fn run_polled(
 ) -> Int {
   require chip.is_running
 
-  claim if not chip.is_running { not supervisor.waiting.is_empty() }
-  claim if not chip.is_running and supervisor.waiting.has(watched) { result > chip.window.closes }
+  spec is_untimed = not (old supervisor.roster.timed).has(watched)
+
+  // A window that closes at 0 resets the chip at the first tick, however it's fed.
+  spec is_hopeless = old chip.window.closes == 0 and not (old supervisor.roster.timed).is_empty()
+
+  claim if not chip.is_running and not is_hopeless { not supervisor.waiting.is_empty() }
+  claim if not chip.is_running and is_untimed and supervisor.waiting.has(watched) {
+    result > chip.window.closes
+  }
 
   var silence = Int(chip.elapsed)
   for step in steps {
     invariant chip.is_running and silence >= 0
-    invariant if supervisor.waiting.has(watched) { silence >= chip.elapsed }
+    invariant if is_untimed and supervisor.waiting.has(watched) { silence >= chip.elapsed }
 
     prove if supervisor.waiting.has(watched) { supervisor.active().has(watched) }
     if step == :check_in(watched) or not supervisor.active().has(watched) { silence = 0 }
@@ -89,15 +113,15 @@ pub fn run_polled(
 }
 
 // No task's silence goes unnoticed, whatever the others do. Its last check-in may earn one more
-// feed, so the reset comes within two windows.
+// feed, so if it has no deadline, the reset comes within two windows.
 pub fn run_without(edit supervisor: Supervisor, edit chip: Chip, steps: [Step], silent: Task) {
-  require supervisor.active().has(silent)
+  require supervisor.active().has(silent), not supervisor.roster.timed.has(silent)
   require not steps.has(:check_in(silent))
 
   claim if steps.count(step => step == :tick) > 2 * Int(chip.window.closes) { not chip.is_running }
 
   for at, step in steps {
-    invariant supervisor.active().has(silent)
+    invariant supervisor.active().has(silent) and not supervisor.roster.timed.has(silent)
     invariant if chip.is_running {
       steps[..at].count(done => done == :tick)
         <= Int(chip.elapsed)

@@ -59,6 +59,8 @@ pub unique type Supervisor {
   // It never waits for a task that it doesn't let run.
   claim @waiting.bits & ~@active().bits == 0
 
+  claim @unheard.bits & ~@watched().bits == 0
+
   // What's kept for speed is never out of date.
   claim @allowed == active_in(@mode(), @roster)
   claim @every_round == untimed(@allowed, @roster)
@@ -181,6 +183,7 @@ pub inline fn Supervisor.begin(edit self, task: Task) -> Bool uses Board {
   // Nothing but safe mode keeps a task from its work.
   claim result or @mode() == :safe
 
+  prove @every_round.has(task) == (@allowed.has(task) and not @roster.timed.has(task))
   if not @every_round.has(task) {
     hint.cold_path()
     if not @allowed.has(task) { return false }
@@ -232,7 +235,7 @@ pub inline fn Supervisor.check_in(edit self, task: Task) uses Board {
   @running.remove(task)
   prove @waiting == without(old @waiting, task) and @running == without(old @running, task)
   record.save_suspects(@suspects)
-  if not @every_round.has(task) and @allowed.has(task) {
+  if not @every_round.has(task) and @roster.timed.has(task) {
     hint.cold_path()
     @deadlines.check_in(@roster, task, Board.elapsed_ticks())
     @unheard.remove(task)
@@ -252,7 +255,16 @@ pub inline fn Supervisor.poll(edit self) uses Board {
     every task: Task { not (old @waiting).has(task) }
   }
 
+  // No task that runs is past its deadline or its work limit.
+  claim before Board.feed() {
+    last Board.elapsed_ticks() returned elapsed and every task: Task {
+      if (old self).watched().has(task) { elapsed <= (old @deadlines).due[task.index] }
+    }
+  }
+
   // A check-in counts toward one feed only.
+  claim if Board.feed called { @waiting == untimed(@active(), @roster) }
+  claim (old @waiting).bits & ~@waiting.bits == 0
   claim Board.feed.calls.size <= 1
   claim untimed(@waiting, @roster)
     == untimed(if Board.feed called { @active() } else { old @waiting }, @roster)
@@ -300,7 +312,7 @@ inline fn Supervisor.count_healthy(edit self, ticks: Ticks) {
   @healthy_ticks = 0
   @strikes = recovery.forgive(@strikes, @policy)
   @allowed = active_in(recovery.mode_after(@strikes, @policy), @roster)
-  @unheard = @watched()
+  @unheard = timed(@allowed, @roster)
   @every_round = untimed(@allowed, @roster)
   @all_awaited = word_of(@every_round, TaskSet {})
   record.save_history(History { failures: @failures, strikes: @strikes })

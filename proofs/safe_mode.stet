@@ -12,7 +12,7 @@ fn run_timed(edit supervisor: Supervisor, edit chip: Chip, steps: [Step]) -> Int
 
   claim is_saved(supervisor, chip) and supervisor.policy == old supervisor.policy
   claim supervisor.failures == old supervisor.failures and supervisor.blame == old supervisor.blame
-  claim chip.window == old chip.window
+  claim chip.window == old chip.window and supervisor.roster.timed == old supervisor.roster.timed
   claim chip.cause == if chip.is_running { old chip.cause } else { :too_late }
   claim is_on_schedule(supervisor, at_boot, result, chip.window)
 
@@ -21,6 +21,7 @@ fn run_timed(edit supervisor: Supervisor, edit chip: Chip, steps: [Step]) -> Int
     invariant chip.is_running and chip.cause == old chip.cause and is_saved(supervisor, chip)
     invariant is_on_schedule(supervisor, at_boot, ticks - chip.elapsed, chip.window)
 
+    prove if supervisor.roster.timed.is_empty() { supervisor.unheard.is_empty() }
     take_step(edit supervisor, edit chip, step)
     if not chip.is_running { break }
     if step == :tick { ticks += 1 }
@@ -29,26 +30,30 @@ fn run_timed(edit supervisor: Supervisor, edit chip: Chip, steps: [Step]) -> Int
   ticks - chip.elapsed
 }
 
-// A stretch ends at a feed, so it may run over by up to one window.
+// A stretch ends at a feed, so it may run over by up to one window. It may run over by more if it
+// has to wait for a task with a deadline.
 spec fn is_on_schedule(supervisor: Supervisor, at_boot: Strikes, fed: Int, window: Window) -> Bool {
   stretch = Int(supervisor.policy.healthy_stretch)
   limit = supervisor.policy.strike_limit
   healthy = Int(supervisor.healthy_ticks)
-  is_unfinished = healthy < max(stretch, 1)
+  may_wait = not supervisor.roster.timed.is_empty()
+  is_unfinished = may_wait or healthy < max(stretch, 1)
   if supervisor.strikes == 0 {
     at_boot == 0 or fed >= if at_boot >= limit and limit > 1 { 2 * stretch } else { stretch }
   } else if supervisor.strikes == at_boot {
-    is_unfinished and healthy == fed
+    is_unfinished and healthy == if may_wait { min(fed, stretch) } else { fed }
   } else {
     at_boot >= limit
       and supervisor.strikes == limit - 1
       and is_unfinished
-      and stretch <= fed - healthy < max(stretch, 1) + window.closes
+      and stretch <= fed - healthy
+      and (may_wait or fed - healthy < max(stretch, 1) + window.closes)
   }
 }
 
 // After any boot, nothing is forgiven until the timer has been fed for a whole healthy stretch.
-// That ends safe mode, or else clears the strikes. After safe mode, a second stretch clears them.
+// If no task has a deadline, that ends safe mode, or else clears the strikes. After safe mode, a
+// second stretch clears them.
 pub fn healthy_running_forgives(
   edit chip: Chip,
   roster: Roster,
@@ -68,6 +73,7 @@ pub fn healthy_running_forgives(
     return supervisor.mode() == mode and supervisor.strikes == strikes
   }
 
+  if not roster.timed.is_empty() { return true }
   is_cleared = mode == :normal or fed >= 2 * stretch + chip.window.closes
   supervisor.mode() == :normal
     and supervisor.active() == roster.everyone
