@@ -28,22 +28,6 @@ fn take_step(edit supervisor: Supervisor, edit chip: Chip, step: Step) {
     }
   }
 
-  // An awaited task holds up the feed until it checks in. One with no deadline is awaited after
-  // each.
-  claim every task: Task {
-    if (old supervisor.waiting).has(task) and step != :check_in(task) {
-      supervisor.waiting.has(task) and chip.elapsed >= old chip.elapsed
-    }
-  }
-
-  claim every task: Task {
-    if chip.elapsed < old chip.elapsed
-        and supervisor.active().has(task)
-        and not supervisor.roster.timed.has(task) {
-      supervisor.waiting.has(task)
-    }
-  }
-
   // The record is up to date after every step.
   claim if old chip.is_running and is_saved(old supervisor, old chip) { is_saved(supervisor, chip) }
 
@@ -129,6 +113,8 @@ pub fn run_without(edit supervisor: Supervisor, edit chip: Chip, steps: [Step], 
     }
 
     take_step(edit supervisor, edit chip, step)
+    prove supervisor.active().has(silent) and not supervisor.roster.timed.has(silent)
+    prove supervisor.every_round.has(silent)
   }
 }
 

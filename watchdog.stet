@@ -47,7 +47,7 @@ pub unique type Supervisor {
   // The tasks that run in the current mode.
   allowed: TaskSet,
   // Those of them that have no deadline. One test of this keeps them clear of every rarer case.
-  every_round: TaskSet,
+  internal readonly every_round: TaskSet,
   internal readonly deadlines: Deadlines,
   // The record's word of suspects, as it was last stored. A hang may stop the supervisor too, so
   // every call stores it, and doesn't wait until the deadline to note who's missing.
