@@ -176,7 +176,7 @@ fn hourly(now: Int, work: Int) -> Act {
   }
 }
 
-// test/hatch.stet runs all three weeks of it.
+// test/slow_tasks.stet runs all three weeks of it.
 test "case 1: an hourly turner with a slow motor causes no reset" {
   var rig = Rig(78_000, work_limit: 600)
   rig.run(300_000, busy, now => hourly(now, 400))
