@@ -1,5 +1,5 @@
 # watchdog
-A supervisor for firmware that mustn't hang, such as an egg incubator's. It feeds a windowed watchdog only when every task has checked in, remembers who caused the last reset, and falls back to safe mode after repeated failures. A simulated chip and incubator come with it.
+A supervisor for firmware that mustn't hang, such as an egg incubator's. It feeds a windowed watchdog only when no task's check-in is missing, remembers who caused the last reset, and falls back to safe mode after repeated failures. A simulated chip and incubator come with it.
 
 ## Using it
 Add it with `stet add PATH eggs/watchdog`. In this program the turner hangs, and the next boot names it.
@@ -36,22 +36,72 @@ fn main() {
 | Call | What it does |
 |-|-|
 | `roster.register(name, role)` | Adds one of up to 16 tasks. At least one has to be `:essential`. Register them all before the boot, and in the same order at every boot. |
+| `roster.register_with_deadline(name, role, deadline, work_limit)` | The same, for a slow task (see below). The work limit is optional. |
 | `Supervisor.boot(roster, policy)` | Reads the record. Call it once at each start, and then read `cause`, `blame`, `failures`, `found_damage` and `mode()`. The policy is optional. |
 | `begin(task)` | Marks the task as at work, or returns false if safe mode rests it. |
 | `check_in(task)` | Says that the task has finished a piece of work. |
 | `poll()` | Feeds the timer if it may. Call it on every tick, after the tasks. |
 
-A task *keeps to time* if it checks in at least once in every `closes` ticks. They count from when the machine starts, so the boot uses some of the first ones, and from when safe mode ends. That can happen at any poll, so **if `begin` returns false, try again soon enough to finish the work within `closes` ticks**, as on the next tick. A task that waits for its next usual turn is late if its period and its work add up to more than that.
+A task with no deadline *keeps to time* if it checks in at least once in every `closes` ticks. They count from when the machine starts, so the boot uses some of the first ones, and from when safe mode ends. That can happen at any poll, so **if `begin` returns false, try again soon enough to finish the work within `closes` ticks**, as on the next tick. A task that waits for its next usual turn is late if its period and its work add up to more than that. One that needs more time should have a deadline.
 
 Put all of its work between `begin` and `check_in`, since a hang elsewhere can't be pinned on a task that has already checked in. The record is brought up to date at each call, so it's right even if the hang stops the supervisor too.
 
 For your own hardware, provide the `Board` port in board.stet. It needs a timer, a reset flag and 24 bytes of battery-backed memory.
 
+## Slow tasks
+A task of either role may have a *deadline*, the most ticks allowed between its check-ins, from 1 to 4,294,967,295. It may also have a *work limit*, the most ticks from `begin` to `check_in`, from 1 up to the deadline. Anything else fails with a `DeadlineError`. This turner runs once an hour, and its motor takes 20 seconds. On its third turn it jams.
+
+```stet
+import eggs/watchdog { Supervisor }
+import eggs/watchdog/board { Board, Window }
+import eggs/watchdog/chip { Chip }
+import eggs/watchdog/roster { Roster }
+
+const second = 20
+const hour = 3600 * second
+
+fn main() {
+  var chip = Chip(Window { opens: 20, closes: 60 }), roster = Roster()
+  thermostat = roster.register("thermostat", :essential)
+  turner = roster.register_with_deadline("turner", :optional, 78_000, work_limit: 30 * second)
+  var supervisor = with Board = edit chip { Supervisor.boot(roster) }
+
+  var now = 0, motor_stops: Int? = none
+  while chip.is_running {
+    with Board = edit chip {
+      if supervisor.begin(thermostat) { supervisor.check_in(thermostat) }
+      if now > 0 and now % hour == 0 and supervisor.begin(turner) {
+        motor_stops = if now < 3 * hour { now + 20 * second } else { none }
+      }
+
+      if motor_stops == now { supervisor.check_in(turner) }
+      supervisor.poll()
+    }
+
+    chip.tick()
+    now += 1
+  }
+
+  chip.restart()
+  supervisor = with Board = edit chip { Supervisor.boot(roster) }
+  missing = roster.names_of(supervisor.blame.missing).join(", ")
+  Console.print("tick {now - 3 * hour} of turn 3: {missing}")  // tick 661 of turn 3: turner
+}
+```
+
+Such a task holds up the feed only while it's *late*: when more ticks than its deadline have passed since its last check-in (or since the machine started), or more than its work limit since it began. Beginning again doesn't restart that count.
+
+**A task that stays late brings a reset at most `closes + 1` ticks after its last tick in time.** That's 61 ticks here, or just over 3 s. The reset may come as soon as the task is late, if the last feed was nearly a window before. If it checks in first, no failure is counted.
+
+The next boot names it if it was at work, or if it was late at the last poll and hadn't checked in since. A damaged record names every task. A resting task is never late, and its deadline counts from the poll that ends safe mode.
+
+A hang can go unnoticed for a whole deadline, so keep it short for a task that controls the heater. The watchdog's timer is the only clock. So on real hardware, a tick that falls between a poll's reading and its feed isn't counted, and nor is the time before a feed by other code.
+
 ## Power cuts
 The power may be cut at any point in a boot. One that has no good record to start from first puts a *mark* in place of the counts, and writes the real counts last. Until then the record can't pass, and the mark tells the next boot what had been found: new memory, damage, or damage after a failure. A mark has a checksum, like every other word.
 
 ## Safe mode
-Only essential tasks run in safe mode, and only they have to check in. It begins after three failures with no healthy hour between them, or when a boot finds a damaged record. A healthy hour ends it, with no reboot, but a single failure in the next hour brings it back. `Policy` sets both numbers.
+Only essential tasks run in safe mode, and only they have to check in. It begins after three failures with no healthy hour between them, or when a boot finds a damaged record. A healthy hour ends it, with no reboot, but a single failure in the next hour brings it back. `Policy` sets both numbers. A healthy hour ends at a feed, and goes on until every task that runs has checked in during it. So a dead task isn't forgiven before its deadline shows it up.
 
 ## The incubator
 incubator.stet runs a thermostat, an egg turner and a display under the supervisor, and any of them can be made to hang. A tick is 50 ms, and the window is open from 1 s to 3 s. The thermostat holds 37.4 to 37.6 °C in a room at 22 °C. A reset turns the heater off. If it stayed on, the eggs would reach a lethal 40.5 °C in under three minutes.
@@ -69,7 +119,7 @@ A check-in works out no checksum. A CRC is linear, so it flips the task's own bi
 
 ## What's proved
 For any board:
-- The supervisor feeds only when the timer's last reading was inside the window, and every task that runs in this mode has checked in since the last feed.
+- The supervisor feeds only when the timer's last reading was inside the window, and every task with no deadline that runs in this mode has checked in since the last feed.
 - In safe mode, `begin` lets only essential tasks run. In normal mode it lets every task run.
 - A task counts as at work only from its own `begin` until its own `check_in`.
 - Each task that's registered is new, and keeps the name and role that it was given. `names_of` gives exactly a set's names.
@@ -78,14 +128,14 @@ For any board:
 - The supervisor's own code never panics, if it's given only tasks that were registered before the boot.
 
 On the simulated chip, for any window and any order of calls (proved.stet and proofs/):
-- If it's polled on every tick, tasks that keep to time never cause a reset, after a slow boot or at the end of safe mode too.
-- If a task that should be running stops checking in, the machine resets within `2 * closes + 1` ticks.
+- If it's polled on every tick, tasks with no deadlines that keep to time never cause a reset, after a slow boot or at the end of safe mode too.
+- If a task with no deadline that should be running stops checking in, the machine resets within `2 * closes + 1` ticks.
 - A task that begins and never checks in is named at the boot after that reset. That boot adds exactly one failure (unless the counter is full), and is in safe mode if the recent failures have reached the limit. Booting a second time changes none of this. This assumes that the record isn't damaged meanwhile.
 - Whatever is in the memory, and however many boots have their power cut at whichever writes, the next boot reports the blame and the counts that the first would have. It reports any damage too, unless an earlier boot had made all of its writes.
 - If the watchdog stops some of the boots after a failure too, the one that finishes still has that failure's blame. It has counted that failure, and no more resets than there were.
 - A power cut between two calls changes neither the counts, the blame nor the mode. A new chip boots with nothing to report.
 - If any one byte of the record is damaged while the machine is down, the next boot says so, is in safe mode, and uses none of the record. So it does after any wider damage, unless that wipes the whole memory or gets a changed word past its checksum.
-- After any boot, nothing is forgiven until the timer has been fed for a healthy stretch. That ends safe mode, or else clears the recent failures. After a boot in safe mode, a failure within two stretches brings it back, and two stretches and one window of feeding clear the recent failures.
+- After any boot, nothing is forgiven until the timer has been fed for a healthy stretch. After a boot in safe mode, a failure within two stretches brings it back. If no task has a deadline, one stretch ends safe mode, or else clears the recent failures, and two stretches and one window of feeding always clear them.
 - `begin`, `check_in` and `poll` never loop forever, and allocate nothing.
 
 In the simulated incubator, for any pattern of stalls and freezes:
@@ -103,6 +153,7 @@ Where the proofs stop:
 - The heat model is taken as given.
 
 ## What's only tested
+- The rules for deadlines and work limits, by examples and against two plain models (tests/).
 - Wider damage fails a checksum: every flip of up to four bits in a word or a mark, stuck, inverted or swapped words, and random noise. Noise has one chance in 2^32 of passing a word's CRC-32C.
 - The checksum is the standard CRC-32C.
 - The supervisor makes the same writes as a plain version that shares none of its functions, and the incubator has the same state as a plain one after every tick (tests/tuned.tests). The supervisor also agrees with a model that has no record at all (tests/model.tests).
