@@ -113,22 +113,23 @@ That prints the log of a three-week hatch with three faults. Its 36 million tick
 ## Speed
     stet build bench/main.stet -o tmp/bench && tmp/bench chip 3 && tmp/bench incubator 20
 
-That runs three-week hatches with a hang each day and one long fault. Sixteen tasks on the simulated chip take about 0.9 s a hatch, for 337 million pairs of `begin` and `check_in`. The incubator takes about 0.15 s. Either program peaks at about 0.5 MB.
+That runs three-week hatches with a hang each day and one long fault. Sixteen tasks on the simulated chip take about 0.9 s a hatch, for 337 million pairs of `begin` and `check_in`. The incubator takes about 0.15 s. Either program peaks at about 0.5 MB. The chip's hatch has measured about 15% slower since deadlines were added, though it uses none. test/slow_tasks.stet runs a hatch in which all 16 tasks have deadlines, in a few seconds.
 
 A check-in works out no checksum. A CRC is linear, so it flips the task's own bits in the word that was last stored, and stores that. The incubator takes a short path on ticks when its jobs would change nothing but the display.
 
 ## What's proved
 For any board:
 - The supervisor feeds only when the timer's last reading was inside the window, and every task with no deadline that runs in this mode has checked in since the last feed.
+- It never feeds when that reading is past the time at which a running task with a deadline is due. Working out that time from the task's limits is only tested.
 - In safe mode, `begin` lets only essential tasks run. In normal mode it lets every task run.
 - A task counts as at work only from its own `begin` until its own `check_in`.
-- Each task that's registered is new, and keeps the name and role that it was given. `names_of` gives exactly a set's names.
+- Each task that `register` adds is new, and keeps the name and role that it was given. `names_of` gives exactly a set's names.
 - A record reads back as it was stored, and one with a single damaged byte is never accepted.
 - The word of suspects that the supervisor keeps up to date by flipping bits is always the one that working out its checksum would give.
 - The supervisor's own code never panics, if it's given only tasks that were registered before the boot.
 
 On the simulated chip, for any window and any order of calls (proved.stet and proofs/):
-- If it's polled on every tick, tasks with no deadlines that keep to time never cause a reset, after a slow boot or at the end of safe mode too.
+- If it's polled on every tick, tasks with no deadlines that keep to time never cause a reset, after a slow boot or at the end of safe mode too. For tasks with deadlines, that's only tested.
 - If a task with no deadline that should be running stops checking in, the machine resets within `2 * closes + 1` ticks.
 - A task that begins and never checks in is named at the boot after that reset. That boot adds exactly one failure (unless the counter is full), and is in safe mode if the recent failures have reached the limit. Booting a second time changes none of this. This assumes that the record isn't damaged meanwhile.
 - Whatever is in the memory, and however many boots have their power cut at whichever writes, the next boot reports the blame and the counts that the first would have. It reports any damage too, unless an earlier boot had made all of its writes.
@@ -153,7 +154,7 @@ Where the proofs stop:
 - The heat model is taken as given.
 
 ## What's only tested
-- The rules for deadlines and work limits, by examples and against two plain models (tests/).
+- Which deadlines are refused, when a task is late, how soon that brings a reset, whom the boot then names, and when a stretch that waits for a check-in ends. There are examples, and two plain models with clocks of their own (tests/).
 - Wider damage fails a checksum: every flip of up to four bits in a word or a mark, stuck, inverted or swapped words, and random noise. Noise has one chance in 2^32 of passing a word's CRC-32C.
 - The checksum is the standard CRC-32C.
 - The supervisor makes the same writes as a plain version that shares none of its functions, and the incubator has the same state as a plain one after every tick (tests/tuned.tests). The supervisor also agrees with a model that has no record at all (tests/model.tests).
