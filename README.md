@@ -137,6 +137,7 @@ On the simulated chip, for any window and any order of calls (proved.stet and pr
 - A power cut between two calls changes neither the counts, the blame nor the mode. A new chip boots with nothing to report.
 - If any one byte of the record is damaged while the machine is down, the next boot says so, is in safe mode, and uses none of the record. So it does after any wider damage, unless that wipes the whole memory or gets a changed word past its checksum.
 - After any boot, nothing is forgiven until the timer has been fed for a healthy stretch. After a boot in safe mode, a failure within two stretches brings it back. If no task has a deadline, one stretch ends safe mode, or else clears the recent failures, and two stretches and one window of feeding always clear them.
+- Nothing is forgiven while a task that the boot lets run has never checked in, however long its deadline.
 - `begin`, `check_in` and `poll` never loop forever, and allocate nothing.
 
 In the simulated incubator, for any pattern of stalls and freezes:

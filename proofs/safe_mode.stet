@@ -122,3 +122,30 @@ pub fn power_cut_changes_nothing(
     and second.blame == first.blame
     and not second.found_damage
 }
+
+// However long its deadline, nothing is forgiven while a task that runs has never checked in.
+pub fn silent_task_is_never_forgiven(
+  edit chip: Chip,
+  roster: Roster,
+  policy: Policy,
+  steps: [Step],
+  silent: Task,
+) -> Bool {
+  require not roster.essential.is_empty(), not steps.has(:check_in(silent))
+
+  claim succeeds and result
+
+  var first = boot(edit chip, roster, policy)
+  if not first.active().has(silent) { return true }
+  strikes = first.strikes
+  for step in steps {
+    invariant first.strikes == strikes
+    invariant first.unheard.has(silent)
+      or (first.waiting.has(silent) and not roster.timed.has(silent))
+    invariant first.roster.timed == roster.timed
+
+    take_step(edit first, edit chip, step)
+  }
+
+  first.strikes == strikes
+}
