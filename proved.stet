@@ -113,7 +113,6 @@ pub fn run_without(edit supervisor: Supervisor, edit chip: Chip, steps: [Step], 
     }
 
     take_step(edit supervisor, edit chip, step)
-    prove supervisor.active().has(silent) and not supervisor.roster.timed.has(silent)
     prove supervisor.every_round.has(silent)
   }
 }

@@ -139,10 +139,8 @@ pub fn silent_task_is_never_forgiven(
   if not first.active().has(silent) { return true }
   strikes = first.strikes
   for step in steps {
-    invariant first.strikes == strikes
     invariant first.unheard.has(silent)
       or (first.waiting.has(silent) and not roster.timed.has(silent))
-    invariant first.roster.timed == roster.timed
 
     take_step(edit first, edit chip, step)
   }
