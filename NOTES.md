@@ -1,14 +1,15 @@
 # Notes
 
 ## Open questions
-- Should a damaged record name tasks that have deadlines? They're to be named only if they were late
-  or at work, but a damaged record can't say who was. So after a watchdog reset it still names every
-  task. The alternative is to leave them out, and then a hung one would go unnamed, against rule 4.
+- What if a task is paused in the middle of its work? The ticket says that a paused task needn't
+  check in, but then a motor that jammed just before the pause would never bring a reset, against
+  rules 4 and 8. So the pause succeeds, and that piece of work is watched until its check-in (see
+  below). The alternative is to refuse the pause until the task has checked in.
 
 ## Rules that must always hold
 1. The timer is never fed outside its window.
-2. The timer is never fed while the check-in of any task that runs in this mode is missing. A task
-   with a deadline is missing only while it's late.
+2. The timer is never fed while the check-in of any task that runs is missing. A task with a deadline
+   is missing only while it's late. A task *runs* unless safe mode or a pause rests it.
 3. Tasks that keep to time, or to their deadlines and work limits, never cause a reset.
 4. After a task hangs or stays late, the machine resets, and the next boot names that task among
    those missing and counts the failure exactly once.
@@ -17,19 +18,30 @@
 7. No hang cooks the eggs.
 8. No failure is forgiven until every task that runs has checked in, so a task that never does brings
    safe mode, however long its deadline.
+9. An essential task is never paused.
+10. A paused task starts no work, and is never late for starting none.
 
 ## Other rules
 - A deadline is from 1 to 4,294,967,295 ticks, and a work limit is from 1 up to the deadline.
   Anything else is refused, and leaves the roster as it was.
 - A task is late when more ticks than its deadline have passed since its last check-in, or since the
-  machine started. It's also late when it has been at work for more ticks than its work limit, counted
-  from the first `begin` since it checked in. A check-in ends its lateness.
+  machine started, or since it was resumed. It's also late when it has been at work for more ticks than
+  its work limit, counted from the first `begin` since it checked in. A check-in ends its lateness.
+- Pausing a task that isn't at work rests it at once, even if it was late or awaited, and it isn't named.
+- A task that's paused while at work runs until it checks in, and rests from then on. If it has a
+  deadline, that work has to end within its work limit, or with none, within a deadline of its `begin`.
+  If it has no deadline, it's awaited in each round as before. Resuming it gives that work no more time.
+- A resumed task with no deadline isn't awaited until after the next feed.
+- Pausing a paused task changes nothing, and nor does resuming one that isn't paused.
+- A pause outlasts safe mode, and a task that's resumed in safe mode rests until that ends. Every boot
+  starts with nothing paused.
 - A task with a deadline is named if it was at work at the reset, or was late at the last poll and
   hadn't checked in since. So one that only became late after the polls stopped isn't named.
 - A resting task is never late, and its deadline counts from the poll that ends safe mode. An
   essential task's deadline runs on through that poll.
 - A healthy stretch ends at the first feed by which it has lasted long enough, and every task that runs
-  in this mode has checked in since it began. The next one begins at that feed.
+  has checked in since it began. The next one begins at that feed. That includes a resumed task, whose
+  check-in may have come before its pause. A check-in while resting doesn't count.
 - A task with no deadline has one window to check in when safe mode ends, and gets no extra time.
 - Every watchdog reset is a failure, even one from other code feeding early. A power cut isn't one.
 - A watchdog reset before a boot has finished may be counted as one with the reset before it. It's
@@ -39,7 +51,7 @@
 - A boot doesn't notice new firmware. If the tasks' order changes, the old blame names the wrong ones,
   and a higher strike limit ends safe mode at once.
 - A damaged record means safe mode, and the count of failures starts again. If the watchdog caused that
-  boot, the count is 1 and every task is named as missing.
+  boot, the count is 1 and every task is named as missing, even one that has a deadline or was paused.
 - A power cut during a boot loses no failure and no blame. The next boot reports the damage too,
   unless the cut came after the last write, since damage needn't be acknowledged.
 - The memory is battery-backed, and all zeros when new. RAM that powers up as noise would start in
