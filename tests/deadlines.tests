@@ -1,80 +1,8 @@
 // Tasks with deadlines, at the incubator's timings. The numbered cases are the ticket's.
 
+import ./rig { Act, Rig, busy, hourly, idle, only_at }
 import ../board { Address, Board, Ticks, Window }
-import ../chip { Chip }
-import ../roster { Role, Roster, Task }
 import ../watchdog { Supervisor }
-
-// What a task does on one tick.
-type Act = nothing | begin | check_in | both
-
-fn idle(_now: Int) -> Act { :nothing }
-fn busy(_now: Int) -> Act { :both }
-
-fn only_at(now: Int, tick: Int, act: Act) -> Act {
-  if now == tick { act } else { :nothing }
-}
-
-// Firmware with a thermostat that has no deadline, and a turner that has one.
-type Rig {
-  chip: Chip,
-  supervisor: Supervisor,
-  thermostat: Task,
-  turner: Task,
-  // These count from the latest start.
-  now: Int = 0,
-  last_feed: Int = 0,
-}
-
-fn Rig.new(deadline: Int, work_limit: Int? = none, role: Role = :optional) -> Rig {
-  var chip = Chip(Window { opens: 20, closes: 60 }), roster = Roster()
-  thermostat = roster.register("thermostat", :essential)
-  turner = roster.register_with_deadline("turner", role, deadline, work_limit)
-  supervisor = with Board = edit chip { Supervisor.boot(roster) }
-  Rig { chip, supervisor, thermostat, turner }
-}
-
-fn Rig.act(edit self, task: Task, act: Act) {
-  with Board = edit @chip {
-    if act is :begin | :both and not @supervisor.begin(task) { return }
-    if act is :check_in | :both { @supervisor.check_in(task) }
-  }
-}
-
-// Runs up to and including this tick's poll, or until a reset.
-fn Rig.run(edit self, until: Int, thermostat: fn(Int) -> Act, turner: fn(Int) -> Act) {
-  while @chip.is_running and @now <= until {
-    @act(@thermostat, thermostat(@now))
-    @act(@turner, turner(@now))
-    with Board = edit @chip { @supervisor.poll() }
-    if @chip.elapsed == 0 { @last_feed = @now }
-    @chip.tick()
-    @now += 1
-  }
-}
-
-// Runs until a reset, and boots again. Returns the ticks of the last feed and of the reset.
-fn Rig.run_out(edit self, thermostat: fn(Int) -> Act, turner: fn(Int) -> Act) -> (Int, Int) {
-  @run(1_000_000, thermostat, turner)
-  expect not @chip.is_running
-  ticks = (@last_feed, @now)
-  @reboot()
-  ticks
-}
-
-fn Rig.reboot(edit self) {
-  @chip.restart()
-  @supervisor = with Board = edit @chip { Supervisor.boot(@supervisor.roster) }
-  @now = 0
-  @last_feed = 0
-}
-
-fn Rig.fail_times(edit self, times: Int) {
-  for _ in 0..times { _ = @run_out(idle, idle) }
-}
-
-fn Rig.missing(self) -> List<Text> { @supervisor.roster.names_of(@supervisor.blame.missing) }
-fn Rig.running(self) -> List<Text> { @supervisor.roster.names_of(@supervisor.blame.running) }
 
 test "case 2: a silent task stops the feeds just after its deadline, and is named" {
   (deadline, ticks) = each((100, (100, 161)), (99, (80, 141)))
@@ -113,7 +41,7 @@ test "the blame goes by the last poll, and by any check-in since" {
   last_poll = each(10, 11)
   act: Act = each(:nothing, :check_in)
   rig.run(last_poll, busy, idle)
-  rig.act(rig.turner, act)
+  rig.act(rig.task, act)
   while rig.chip.is_running { rig.chip.tick() }
   rig.reboot()
   expect rig.missing() == if last_poll == 11 and act == :nothing { ["turner"] } else { [] }
@@ -133,7 +61,7 @@ test "case 7: a rested task has its whole deadline from the end of safe mode" {
   for now in 0..=150_000 {
     expect (rig.supervisor.mode() == :safe) == (now <= 72_000)
     expect (rig.supervisor.strikes == 0) == (now > 144_000)
-    if now % 60 == 0 and with Board = edit rig.chip { rig.supervisor.begin(rig.turner) } {
+    if now % 60 == 0 and with Board = edit rig.chip { rig.supervisor.begin(rig.task) } {
       finishes = now + 30
     }
 
@@ -163,17 +91,6 @@ test "a damaged record can't clear a task that has a deadline" {
   rig.chip.damage(0, 1)
   rig.reboot()
   expect rig.supervisor.found_damage and rig.missing() == ["thermostat", "turner"]
-}
-
-// Begins on each hour, and checks in this many ticks later.
-fn hourly(now: Int, work: Int) -> Act {
-  if now < 72_000 {
-    :nothing
-  } else if now % 72_000 == 0 {
-    :begin
-  } else {
-    only_at(now % 72_000, work, :check_in)
-  }
 }
 
 // test/slow_tasks.stet runs all three weeks of it.
@@ -284,8 +201,8 @@ test "the longest deadline stays exact, and holds up forgiving, over many times 
   for round in 1..=30 {
     board.elapsed = third + if round == 30 { overrun } else { 0 }
     with Board = edit rig.chip, Board = edit board {
-      if round % 3 == 0 and round < 30 { rig.supervisor.check_in(rig.turner) }
-      expect rig.supervisor.begin(rig.turner)
+      if round % 3 == 0 and round < 30 { rig.supervisor.check_in(rig.task) }
+      expect rig.supervisor.begin(rig.task)
       rig.supervisor.check_in(rig.thermostat)
       rig.supervisor.poll()
     }
