@@ -52,6 +52,14 @@ pub fn TaskSet.union(self, other: TaskSet) -> TaskSet {
   TaskSet { bits: @bits | other.bits }
 }
 
+internal fn TaskSet.intersection(self, other: TaskSet) -> TaskSet {
+  TaskSet { bits: @bits & other.bits }
+}
+
+internal fn TaskSet.difference(self, other: TaskSet) -> TaskSet {
+  TaskSet { bits: @bits & ~other.bits }
+}
+
 pub fn TaskSet.add(edit self, task: Task) {
   claim every other: Task { @has(other) == (other == task or (old self).has(other)) }
 

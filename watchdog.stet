@@ -1,7 +1,8 @@
 // A supervisor that feeds a windowed watchdog only when every task has checked in.
 //
 // A *round* runs from one feed to the next. Each task has to check in at least once in every round,
-// unless it has a deadline. Then it holds up the feed only while it's late.
+// unless it has a deadline. Then it holds up the feed only while it's late. A task that's paused,
+// or optional in safe mode, *rests*, and needn't check in.
 
 pub module
 
@@ -36,15 +37,18 @@ pub unique type Supervisor {
   pub readonly strikes: Strikes,
   // Progress toward the healthy stretch that forgives them. It stops at the stretch's length.
   internal readonly healthy_ticks: Ticks = 0,
-  // The tasks with deadlines that run, and haven't checked in since the stretch began. Any other
+  // This mode's tasks with deadlines that haven't checked in since the stretch began. Any other
   // task that runs has checked in before each feed.
   internal readonly unheard: TaskSet,
   // The tasks whose check-ins are missing. One with no deadline is here until it checks in during
-  // this round. One with a deadline is here from a poll that finds it late until it checks in.
+  // this round. One with a deadline is here from a poll that finds it late until it checks in or is
+  // paused.
   pub readonly waiting: TaskSet,
   // The tasks that have begun some work, and haven't checked in since.
   pub readonly running: TaskSet = TaskSet {},
-  // The tasks that run in the current mode.
+  // The tasks that firmware has paused since the boot.
+  pub readonly paused: TaskSet = TaskSet {},
+  // The tasks that may begin work.
   allowed: TaskSet,
   // Those of them that have no deadline. One test of this keeps them clear of every rarer case.
   internal readonly every_round: TaskSet,
@@ -56,13 +60,16 @@ pub unique type Supervisor {
   all_awaited: u64,
 }
   claim not @roster.essential.is_empty()
-  // It never waits for a task that it doesn't let run.
-  claim @waiting.bits & ~@active().bits == 0
+  // An essential task is never paused.
+  claim @paused.bits & @roster.essential.bits == 0
 
-  claim @unheard.bits & ~@watched().bits == 0
+  // It never waits for a task that it doesn't let begin, except to finish work that's under way.
+  claim @waiting.bits & ~@on_duty().bits == 0
+
+  claim (@running.bits | @unheard.bits) & ~active_in(@mode(), @roster).bits == 0
 
   // What's kept for speed is never out of date.
-  claim @allowed == active_in(@mode(), @roster)
+  claim @allowed == active_in(@mode(), @roster).difference(@paused)
   claim @every_round == untimed(@allowed, @roster)
   claim @suspects == word_of(@waiting, @running)
   claim @all_awaited == word_of(@every_round, TaskSet {})
@@ -140,8 +147,12 @@ pub fn Supervisor.mode(self) -> Mode {
   recovery.mode_after(@strikes, @policy)
 }
 
-// The tasks that run in the current mode. Only these have to check in.
+// The tasks that may begin work: those that run in the current mode, and aren't paused.
 pub fn Supervisor.active(self) -> TaskSet { @allowed }
+
+// The tasks that have to check in. One that was paused while at work may yet hang, so it rests only
+// once it has finished.
+internal fn Supervisor.on_duty(self) -> TaskSet { @allowed.union(@running) }
 
 fn active_in(mode: Mode, roster: Roster) -> TaskSet {
   match mode {
@@ -160,12 +171,13 @@ fn timed(tasks: TaskSet, roster: Roster) -> TaskSet {
 }
 
 // The tasks that can be late. A resting one never is.
-fn Supervisor.watched(self) -> TaskSet { timed(@allowed, @roster) }
+fn Supervisor.watched(self) -> TaskSet { timed(@on_duty(), @roster) }
 
 // Call this before each piece of a task's work, and `check_in` after it. A task that hangs in
 // between is then named even if it had already checked in during this round. It returns false if
-// the task must skip its work, as an optional one must in safe mode. That may end at the next poll,
-// so a task that's refused has to try again in time to check in within one window, or its deadline.
+// the task must skip its work, because it's paused, or optional in safe mode. That may end at the
+// next poll, so a task that's refused has to try again in time to check in within one window, or
+// its deadline.
 pub inline fn Supervisor.begin(edit self, task: Task) -> Bool uses Board {
   // The first test implies the second. It's there to be shared with the one below.
   require @every_round.has(task) or @roster.everyone.has(task)
@@ -173,15 +185,16 @@ pub inline fn Supervisor.begin(edit self, task: Task) -> Bool uses Board {
   claim Board.feed never called
   claim @waiting == old @waiting
   claim result
-    == if @mode() == :safe { @roster.essential.has(task) } else { @roster.everyone.has(task) }
+    == (not @paused.has(task)
+      and if @mode() == :safe { @roster.essential.has(task) } else { @roster.everyone.has(task) })
 
   // No other task is taken to be at work, and so blamed for a reset.
   claim every other: Task {
     @running.has(other) == ((result and other == task) or (old @running).has(other))
   }
 
-  // Nothing but safe mode keeps a task from its work.
-  claim result or @mode() == :safe
+  // Nothing but safe mode or a pause keeps a task from its work.
+  claim result or @mode() == :safe or @paused.has(task)
 
   prove @every_round.has(task) == (@allowed.has(task) and not @roster.timed.has(task))
   if not @every_round.has(task) {
@@ -215,8 +228,8 @@ pub inline fn Supervisor.check_in(edit self, task: Task) uses Board {
     @running.has(other) == (other != task and (old @running).has(other))
   }
 
-  // In normal mode, no task checks in that the supervisor wouldn't miss.
-  claim @active().has(task) or @mode() == :safe
+  // In normal mode, no task checks in that the supervisor wouldn't miss, unless it's paused.
+  claim @active().has(task) or @mode() == :safe or @paused.has(task)
 
   proof flips_are_right(@waiting, @running, task)
 
@@ -242,6 +255,39 @@ pub inline fn Supervisor.check_in(edit self, task: Task) uses Board {
   }
 }
 
+// Rests an optional task for as long as firmware likes, or until the next boot. Returns true if the
+// task is now paused, which an essential one never is. Work that it has already begun still has to
+// end in a check-in, or a hang would go unnoticed.
+pub fn Supervisor.pause(edit self, task: Task) -> Bool uses Board {
+  require @roster.everyone.has(task)
+
+  claim Board.feed never called
+  claim result == not @roster.essential.has(task)
+  claim every other: Task {
+    @paused.has(other) == ((result and other == task) or (old @paused).has(other))
+  }
+
+  claim if not result or (old @paused).has(task) {
+    identical(self, old self) and Board.store never called
+  }
+
+  // No other task is let off, and nor is work that's under way.
+  claim @running == old @running
+  claim every other: Task {
+    if other != task { @waiting.has(other) == (old @waiting).has(other) }
+  }
+
+  if @roster.essential.has(task) { return false }
+  if @paused.has(task) { return true }
+
+  if not @running.has(task) { @waiting.remove(task) }
+  @paused.add(task)
+  @update_allowed()
+  @suspects = word_of(@waiting, @running)
+  record.save_suspects(@suspects)
+  true
+}
+
 // Feeds the timer if its window is open and no check-in is missing. Call it on every tick, after
 // that tick's tasks.
 pub inline fn Supervisor.poll(edit self) uses Board {
@@ -263,11 +309,11 @@ pub inline fn Supervisor.poll(edit self) uses Board {
   }
 
   // A check-in counts toward one feed only.
-  claim if Board.feed called { @waiting == untimed(@active(), @roster) }
+  claim if Board.feed called { @waiting == untimed(@on_duty(), @roster) }
   claim (old @waiting).bits & ~@waiting.bits == 0
   claim Board.feed.calls.size <= 1
   claim untimed(@waiting, @roster)
-    == untimed(if Board.feed called { @active() } else { old @waiting }, @roster)
+    == untimed(if Board.feed called { @on_duty() } else { old @waiting }, @roster)
 
   claim @running == old @running
 
@@ -289,7 +335,7 @@ pub inline fn Supervisor.poll(edit self) uses Board {
   Board.feed()
   if has_deadlines { @deadlines.feed(@roster, @watched(), elapsed) }
   if @strikes > 0 { @count_healthy(elapsed) }
-  @waiting = @every_round
+  @waiting = untimed(@on_duty(), @roster)
   @suspects = if @running.is_empty() { @all_awaited } else { word_of(@waiting, @running) }
   record.save_suspects(@suspects)
 }
@@ -304,18 +350,23 @@ inline fn Supervisor.await_late(edit self, elapsed: Ticks) {
 
 inline fn Supervisor.count_healthy(edit self, ticks: Ticks) {
   total = Int(@healthy_ticks) + Int(ticks)
-  if total < @policy.healthy_stretch or not @unheard.is_empty() {
+  if total < @policy.healthy_stretch or not @unheard.intersection(@on_duty()).is_empty() {
     @healthy_ticks = u32(min(total, Int(@policy.healthy_stretch)))
     return
   }
 
   @healthy_ticks = 0
   @strikes = recovery.forgive(@strikes, @policy)
-  @allowed = active_in(recovery.mode_after(@strikes, @policy), @roster)
-  @unheard = timed(@allowed, @roster)
+  @unheard = timed(active_in(recovery.mode_after(@strikes, @policy), @roster), @roster)
+  @update_allowed()
+  record.save_history(History { failures: @failures, strikes: @strikes })
+}
+
+// Call this after a change to the mode, or to who's paused.
+inline fn Supervisor.update_allowed(edit self) {
+  @allowed = active_in(recovery.mode_after(@strikes, @policy), @roster).difference(@paused)
   @every_round = untimed(@allowed, @roster)
   @all_awaited = word_of(@every_round, TaskSet {})
-  record.save_history(History { failures: @failures, strikes: @strikes })
 }
 
 // Whether the record in this memory is up to date.

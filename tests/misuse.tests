@@ -7,7 +7,7 @@ import ../chip { Chip }
 import ../roster { Roster }
 import ../watchdog { Supervisor }
 
-type Call = begin | check_in
+type Call = begin | check_in | pause
 
 fn call_for_heat(call: Call, is_late: Bool) {
   var chip = Chip(Window { opens: 3, closes: 6 }), roster = Roster()
@@ -19,6 +19,7 @@ fn call_for_heat(call: Call, is_late: Bool) {
     match call {
       :begin => _ = supervisor.begin(heat)
       :check_in => supervisor.check_in(heat)
+      :pause => _ = supervisor.pause(heat)
     }
   }
 }

@@ -1,0 +1,120 @@
+// Pausing and resuming, at the incubator's timings. The numbered cases are the ticket's.
+
+import ./rig { Act, Rig, busy, idle, only_at }
+import ../board { Board }
+import ../roster { Task }
+
+fn Rig.pause(edit self, task: Task) -> Bool {
+  with Board = edit @chip { @supervisor.pause(task) }
+}
+
+// Runs up to this tick, which starts with the pause.
+fn Rig.pause_at(edit self, tick: Int, task: fn(Int) -> Act) {
+  @run(tick - 1, busy, task)
+  expect @now == tick and @pause(@task)
+}
+
+fn Rig.begin(edit self) -> Bool {
+  with Board = edit @chip { @supervisor.begin(@task) }
+}
+
+fn Rig.paused(self) -> List<Text> { @supervisor.roster.names_of(@supervisor.paused) }
+
+test "a paused task can't begin, and needn't check in" {
+  var rig = Rig(each(none, 100))
+  rig.pause_at(10, idle)
+  expect not rig.begin()
+  rig.run(10_000, busy, idle)
+  expect rig.chip.is_running and rig.last_feed == 10_000
+}
+
+test "case 4: an essential task is refused, and a boot starts with nothing paused" {
+  var rig = Rig(100)
+  rig.pause_at(10, idle)
+  expect not rig.pause(rig.thermostat) and rig.paused() == ["turner"]
+  expect rig.run_out(now => if now <= 50 { :both } else { :nothing }, idle).1 == 121
+  expect rig.missing() == ["thermostat"]
+  expect rig.paused() == [] and rig.begin()
+}
+
+test "case 5: a paused task doesn't hold up forgiving" {
+  var rig = Rig(each(100_000, none))
+  rig.fail_times(1)
+  rig.pause_at(0, idle)
+  rig.run(71_999, busy, idle)
+  expect rig.supervisor.strikes == 1
+  rig.run(72_000, busy, idle)
+  expect rig.supervisor.strikes == 0
+}
+
+test "case 6: a task that's paused in safe mode stays paused when that ends" {
+  var rig = Rig(each(100, none))
+  rig.fail_times(3)
+  rig.pause_at(10, idle)
+  rig.run(71_999, busy, idle)
+  expect rig.supervisor.mode() == :safe
+  rig.run(72_000, busy, idle)
+  expect rig.supervisor.mode() == :normal and not rig.begin()
+  rig.run(143_999, busy, idle)
+  expect rig.supervisor.strikes == 2
+  rig.run(144_000, busy, idle)
+  expect rig.supervisor.strikes == 0 and rig.chip.is_running
+}
+
+test "pausing a task that's holding up the feed frees it at once" {
+  var rig = Rig(each(none, 10))
+  rig.pause_at(60, idle)
+  expect rig.last_feed == 0
+  rig.run(60, busy, idle)
+  expect rig.last_feed == 60
+}
+
+test "a paused task isn't named, even if the firmware freezes straight after the pause" {
+  var rig = Rig(each(none, 10))
+  rig.pause_at(30, idle)
+  while rig.chip.is_running { rig.chip.tick() }
+  rig.reboot()
+  expect rig.supervisor.failures == 1 and rig.missing() == []
+}
+
+test "a damaged record names a task that was paused" {
+  var rig = Rig(100)
+  rig.pause_at(0, idle)
+  rig.run(100, idle, idle)
+  rig.chip.damage(0, 1)
+  rig.reboot()
+  expect rig.supervisor.found_damage and rig.missing() == ["thermostat", "turner"]
+}
+
+test "a motor that jams just before the pause still brings a reset, and is named" {
+  var rig = Rig(78_000, work_limit: 600)
+  rig.pause_at(72_100, now => only_at(now, 72_000, :begin))
+  expect rig.run_out(busy, idle) == (72_600, 72_661)
+  expect rig.missing() == ["turner"] and rig.running() == ["turner"]
+}
+
+test "so does a hung task with no deadline, even if it had checked in during that round" {
+  (began, ticks) = each((101, (100, 161)), (105, (120, 181)))
+  var rig = Rig(none)
+  rig.pause_at(110, now => if now < began { :both } else { :begin })
+  expect rig.run_out(busy, idle) == ticks
+  expect rig.missing() == ["display"] and rig.running() == ["display"]
+}
+
+test "a task that's paused at work rests once it has checked in" {
+  var rig = Rig(each(none, 100))
+  rig.pause_at(10, now => only_at(now, 5, :begin))
+  expect not rig.begin()
+  rig.run(10_000, busy, now => only_at(now, 60, :check_in))
+  expect rig.chip.is_running and rig.last_feed == 10_000
+}
+
+test "a task that always hangs brings safe mode, though it's paused before its limit is up" {
+  var rig = Rig(100_000)
+  for _ in 0..3 {
+    rig.pause_at(1, now => only_at(now, 0, :begin))
+    expect rig.run_out(busy, idle).1 == 100_061
+  }
+
+  expect rig.supervisor.mode() == :safe
+}
