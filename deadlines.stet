@@ -26,12 +26,13 @@ pub fn Deadlines.new(roster: Roster) -> Deadlines {
   Deadlines { due }
 }
 
-// Only a check-in puts the time off, so beginning again doesn't restart the work limit.
+// This never puts the time off, so beginning again doesn't restart the work limit.
 pub fn Deadlines.begin(edit self, roster: Roster, task: Task, elapsed: Ticks) {
   @due[task.index] = min(@due[task.index], Int(elapsed) + Int(roster.limits[task.index].work))
 }
 
-pub fn Deadlines.check_in(edit self, roster: Roster, task: Task, elapsed: Ticks) {
+// The task has checked in, or has been resumed with no work under way.
+pub fn Deadlines.restart(edit self, roster: Roster, task: Task, elapsed: Ticks) {
   @due[task.index] = Int(elapsed) + Int(roster.limits[task.index].deadline)
 }
 

@@ -46,7 +46,7 @@ pub unique type Supervisor {
   pub readonly waiting: TaskSet,
   // The tasks that have begun some work, and haven't checked in since.
   pub readonly running: TaskSet = TaskSet {},
-  // The tasks that firmware has paused since the boot.
+  // The tasks that firmware has paused since the boot, and not resumed.
   pub readonly paused: TaskSet = TaskSet {},
   // The tasks that may begin work.
   allowed: TaskSet,
@@ -250,7 +250,7 @@ pub inline fn Supervisor.check_in(edit self, task: Task) uses Board {
   record.save_suspects(@suspects)
   if not @every_round.has(task) and @roster.timed.has(task) {
     hint.cold_path()
-    @deadlines.check_in(@roster, task, Board.elapsed_ticks())
+    @deadlines.restart(@roster, task, Board.elapsed_ticks())
     @unheard.remove(task)
   }
 }
@@ -286,6 +286,27 @@ pub fn Supervisor.pause(edit self, task: Task) -> Bool uses Board {
   @suspects = word_of(@waiting, @running)
   record.save_suspects(@suspects)
   true
+}
+
+// Ends a task's pause. It may begin at once, unless safe mode rests it. Its deadline counts from
+// now, and if it has none, it's awaited from the next feed on.
+pub fn Supervisor.resume(edit self, task: Task) uses Board {
+  require @roster.everyone.has(task)
+
+  claim Board.feed never called
+  claim every other: Task {
+    @paused.has(other) == (other != task and (old @paused).has(other))
+  }
+
+  claim if not (old @paused).has(task) { identical(self, old self) }
+  claim @waiting == old @waiting and @running == old @running
+
+  if not @paused.has(task) { return }
+  @paused.remove(task)
+  @update_allowed()
+
+  // Work that's under way gets no more time, or pausing and resuming could hide a hang for ever.
+  if not @running.has(task) { @deadlines.restart(@roster, task, Board.elapsed_ticks()) }
 }
 
 // Feeds the timer if its window is open and no check-in is missing. Call it on every tick, after

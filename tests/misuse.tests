@@ -7,7 +7,7 @@ import ../chip { Chip }
 import ../roster { Roster }
 import ../watchdog { Supervisor }
 
-type Call = begin | check_in | pause
+type Call = begin | check_in | pause | resume
 
 fn call_for_heat(call: Call, is_late: Bool) {
   var chip = Chip(Window { opens: 3, closes: 6 }), roster = Roster()
@@ -20,6 +20,7 @@ fn call_for_heat(call: Call, is_late: Bool) {
       :begin => _ = supervisor.begin(heat)
       :check_in => supervisor.check_in(heat)
       :pause => _ = supervisor.pause(heat)
+      :resume => supervisor.resume(heat)
     }
   }
 }

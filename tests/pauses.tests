@@ -14,6 +14,12 @@ fn Rig.pause_at(edit self, tick: Int, task: fn(Int) -> Act) {
   expect @now == tick and @pause(@task)
 }
 
+fn Rig.resume_at(edit self, tick: Int, task: fn(Int) -> Act) {
+  @run(tick - 1, busy, task)
+  expect @now == tick
+  with Board = edit @chip { @supervisor.resume(@task) }
+}
+
 fn Rig.begin(edit self) -> Bool {
   with Board = edit @chip { @supervisor.begin(@task) }
 }
@@ -117,4 +123,56 @@ test "a task that always hangs brings safe mode, though it's paused before its l
   }
 
   expect rig.supervisor.mode() == :safe
+}
+
+test "case 2: the deadline counts from the resume, and repeated calls change nothing" {
+  var rig = Rig(100)
+  for tick in [50, 60] { rig.pause_at(tick, idle) }
+  for tick in [1010, 1050] { rig.resume_at(tick, idle) }
+  expect rig.paused() == []
+  expect rig.run_out(busy, idle) == (1100, 1161) and rig.missing() == ["turner"]
+}
+
+test "a resumed task has exactly its deadline" {
+  (resumed, last_feed) = each((1019, 1100), (1020, 1120))
+  var rig = Rig(100)
+  rig.pause_at(50, idle)
+  rig.resume_at(resumed, idle)
+  expect rig.run_out(busy, idle) == (last_feed, last_feed + 61)
+}
+
+test "case 3: a resumed task with no deadline is awaited from the next feed on" {
+  var rig = Rig(none)
+  rig.pause_at(110, busy)
+  rig.resume_at(1010, idle)
+  expect rig.run_out(busy, idle) == (1020, 1081) and rig.missing() == ["display"]
+}
+
+test "a resumed task may begin at once" {
+  var rig = Rig(each(none, 100))
+  rig.pause_at(10, idle)
+  rig.resume_at(each(10, 1010), idle)
+  expect rig.begin()
+}
+
+test "case 7: a task that's resumed in safe mode rests until that ends" {
+  var rig = Rig(100)
+  rig.fail_times(3)
+  rig.pause_at(10, idle)
+  rig.resume_at(500, idle)
+  rig.run(500, busy, idle)
+  expect rig.paused() == [] and not rig.begin()
+  expect rig.run_out(busy, now => only_at(now, 72_001, :begin)) == (72_100, 72_161)
+  expect rig.missing() == ["turner"] and rig.running() == ["turner"]
+}
+
+test "pausing and resuming over and over can't hide a hang" {
+  var rig = Rig(each(none, 10))
+  expect rig.begin()
+  for tick in 0..=60 {
+    rig.pause_at(tick, idle)
+    rig.resume_at(tick, idle)
+  }
+
+  expect rig.run_out(busy, idle) == (0, 61) and rig.running().size == 1
 }
