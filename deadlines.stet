@@ -13,8 +13,13 @@ import ./roster { Roster, Task, TaskSet, max_tasks }
 // A reading of the timer plus a deadline.
 type Due = Int where 0 <= it <= 2 * 0xffff_ffff
 
-// For each task, the last reading of the timer at which it's in time.
-pub type Deadlines { pub readonly due: [Due; max_tasks] }
+pub type Deadlines {
+  // For each task, the last reading of the timer at which it's in time.
+  pub readonly due: [Due; max_tasks],
+  // The same by its work limit alone, if it's at work.
+  pub readonly work_due: [Due; max_tasks],
+}
+  claim every index in 0..max_tasks { @due[index] <= @work_due[index] }
 
 // The timer starts with the machine, so the time that the boot took counts.
 pub fn Deadlines.new(roster: Roster) -> Deadlines {
@@ -23,17 +28,23 @@ pub fn Deadlines.new(roster: Roster) -> Deadlines {
   hint.no_inline()
   var due: [Due; max_tasks] = [0; max_tasks]
   for index in 0..max_tasks { due[index] = Int(roster.limits[index].deadline) }
-  Deadlines { due }
+  Deadlines { due, work_due: due }
 }
 
 // This never puts the time off, so beginning again doesn't restart the work limit.
-pub fn Deadlines.begin(edit self, roster: Roster, task: Task, elapsed: Ticks) {
-  @due[task.index] = min(@due[task.index], Int(elapsed) + Int(roster.limits[task.index].work))
+pub fn Deadlines.begin(edit self, roster: Roster, task: Task, elapsed: Ticks, is_at_work: Bool) {
+  work_due = Int(elapsed) + Int(roster.limits[task.index].work)
+  @due[task.index] = min(@due[task.index], work_due)
+  if not is_at_work { @work_due[task.index] = work_due }
 }
+
+// A paused task is held only to the limit on work that's under way.
+pub fn Deadlines.pause(edit self, task: Task) { @due[task.index] = @work_due[task.index] }
 
 // The task has checked in, or has been resumed with no work under way.
 pub fn Deadlines.restart(edit self, roster: Roster, task: Task, elapsed: Ticks) {
   @due[task.index] = Int(elapsed) + Int(roster.limits[task.index].deadline)
+  @work_due[task.index] = @due[task.index]
 }
 
 // Which of these tasks are late.
@@ -68,10 +79,12 @@ pub fn Deadlines.feed(edit self, roster: Roster, watched: TaskSet, elapsed: Tick
 
   hint.no_inline()
   for index in 0..max_tasks {
-    @due[index] = if has(watched, index) {
-      @due[index] - elapsed
+    if has(watched, index) {
+      @due[index] -= elapsed
+      @work_due[index] -= elapsed
     } else {
-      Int(roster.limits[index].deadline)
+      @due[index] = Int(roster.limits[index].deadline)
+      @work_due[index] = @due[index]
     }
   }
 }

@@ -98,8 +98,8 @@ DeadlineError is Shown {
   }
 }
 
-// A task with no work limit has its deadline as one. That never makes it late any sooner, since its
-// work begins after its last check-in.
+// A task with no work limit has its deadline as one. That matters only if it's paused at work,
+// since otherwise its deadline began to count before its work did.
 internal data Limits { deadline: Ticks = 1, work: Ticks = 1 } where 1 <= work <= deadline
 
 // The record knows a task only by its position, so register the same tasks in the same order at

@@ -200,7 +200,7 @@ pub inline fn Supervisor.begin(edit self, task: Task) -> Bool uses Board {
   if not @every_round.has(task) {
     hint.cold_path()
     if not @allowed.has(task) { return false }
-    @deadlines.begin(@roster, task, Board.elapsed_ticks())
+    @deadlines.begin(@roster, task, Board.elapsed_ticks(), @running.has(task))
   }
 
   proof flips_are_right(@waiting, @running, task)
@@ -280,7 +280,9 @@ pub fn Supervisor.pause(edit self, task: Task) -> Bool uses Board {
   if @roster.essential.has(task) { return false }
   if @paused.has(task) { return true }
 
-  if not @running.has(task) { @waiting.remove(task) }
+  // If a task with a deadline has run over its work limit, the next poll finds it late again.
+  if @roster.timed.has(task) or not @running.has(task) { @waiting.remove(task) }
+  @deadlines.pause(task)
   @paused.add(task)
   @update_allowed()
   @suspects = word_of(@waiting, @running)

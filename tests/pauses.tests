@@ -176,3 +176,25 @@ test "pausing and resuming over and over can't hide a hang" {
 
   expect rig.run_out(busy, idle) == (0, 61) and rig.running().size == 1
 }
+
+test "work that's paused has its whole work limit, though the deadline passes meanwhile" {
+  var rig = Rig(1000, work_limit: 600)
+  rig.pause_at(950, now => if now >= 900 { :begin } else { :nothing })
+  if each(false, true) { rig.resume_at(960, idle) }
+  finishes = each(1560, 1561)
+  rig.run(2000, busy, now => only_at(now, finishes, :check_in))
+  expect rig.chip.is_running == (finishes == 1560)
+}
+
+test "with no work limit, work that's paused has one deadline from its beginning" {
+  var rig = Rig(100)
+  rig.pause_at(90, now => only_at(now, 80, :begin))
+  expect rig.run_out(busy, idle) == (180, 241) and rig.running() == ["turner"]
+}
+
+test "a pause ends the lateness of a task that began late, but not of one that ran over" {
+  (began, ticks) = each((110, (130, 191)), (80, (100, 161)))
+  var rig = Rig(100, work_limit: 25)
+  rig.pause_at(130, now => only_at(now, began, :begin))
+  expect rig.run_out(busy, idle) == ticks
+}
