@@ -113,7 +113,6 @@ pub fn run_without(edit supervisor: Supervisor, edit chip: Chip, steps: [Step], 
     }
 
     take_step(edit supervisor, edit chip, step)
-    prove supervisor.every_round.has(silent)
   }
 }
 

@@ -37,8 +37,7 @@ pub unique type Supervisor {
   pub readonly strikes: Strikes,
   // Progress toward the healthy stretch that forgives them. It stops at the stretch's length.
   internal readonly healthy_ticks: Ticks = 0,
-  // This mode's tasks with deadlines that haven't checked in since the stretch began. Any other
-  // task that runs has checked in before each feed.
+  // This mode's tasks, paused or not, that haven't checked in since the stretch began.
   internal readonly unheard: TaskSet,
   // The tasks whose check-ins are missing. One with no deadline is here until it checks in during
   // this round. One with a deadline is here from a poll that finds it late until it checks in or is
@@ -50,8 +49,9 @@ pub unique type Supervisor {
   pub readonly paused: TaskSet = TaskSet {},
   // The tasks that may begin work.
   allowed: TaskSet,
-  // Those of them that have no deadline. One test of this keeps them clear of every rarer case.
-  internal readonly every_round: TaskSet,
+  // Those of them that have no deadline, and aren't unheard. One test of this keeps them clear of
+  // every rarer case.
+  internal readonly routine: TaskSet = TaskSet {},
   internal readonly deadlines: Deadlines,
   // The record's word of suspects, as it was last stored. A hang may stop the supervisor too, so
   // every call stores it, and doesn't wait until the deadline to note who's missing.
@@ -70,9 +70,9 @@ pub unique type Supervisor {
 
   // What's kept for speed is never out of date.
   claim @allowed == active_in(@mode(), @roster).difference(@paused)
-  claim @every_round == untimed(@allowed, @roster)
+  claim @routine == untimed(@allowed, @roster).difference(@unheard)
   claim @suspects == word_of(@waiting, @running)
-  claim @all_awaited == word_of(@every_round, TaskSet {})
+  claim @all_awaited == word_of(untimed(@allowed, @roster), TaskSet {})
 
 // With no essential task, safe mode would feed the timer while nothing held the temperature.
 pub data NoEssentialTask {}
@@ -99,7 +99,6 @@ pub fn Supervisor.boot(take roster: Roster, policy: Policy = Policy {}) -> Super
   outcome = recovery.recover(found, cause, roster.everyone, policy)
   allowed = active_in(recovery.mode_after(outcome.history.strikes, policy), roster)
   waiting = untimed(allowed, roster)
-  unheard = timed(allowed, roster)
   deadlines = Deadlines(roster)
   suspects = word_of(waiting, TaskSet {})
   supervisor = Supervisor {
@@ -110,10 +109,9 @@ pub fn Supervisor.boot(take roster: Roster, policy: Policy = Policy {}) -> Super
     blame: outcome.blame,
     failures: outcome.history.failures,
     strikes: outcome.history.strikes,
-    unheard,
+    unheard: allowed,
     waiting,
     allowed,
-    every_round: waiting,
     deadlines,
     suspects,
     all_awaited: suspects,
@@ -180,7 +178,7 @@ fn Supervisor.watched(self) -> TaskSet { timed(@on_duty(), @roster) }
 // its deadline.
 pub inline fn Supervisor.begin(edit self, task: Task) -> Bool uses Board {
   // The first test implies the second. It's there to be shared with the one below.
-  require @every_round.has(task) or @roster.everyone.has(task)
+  require @routine.has(task) or @roster.everyone.has(task)
 
   claim Board.feed never called
   claim @waiting == old @waiting
@@ -196,11 +194,13 @@ pub inline fn Supervisor.begin(edit self, task: Task) -> Bool uses Board {
   // Nothing but safe mode or a pause keeps a task from its work.
   claim result or @mode() == :safe or @paused.has(task)
 
-  prove @every_round.has(task) == (@allowed.has(task) and not @roster.timed.has(task))
-  if not @every_round.has(task) {
+  prove if @routine.has(task) { @allowed.has(task) and not @roster.timed.has(task) }
+  if not @routine.has(task) {
     hint.cold_path()
     if not @allowed.has(task) { return false }
-    @deadlines.begin(@roster, task, Board.elapsed_ticks(), @running.has(task))
+    if @roster.timed.has(task) {
+      @deadlines.begin(@roster, task, Board.elapsed_ticks(), @running.has(task))
+    }
   }
 
   proof flips_are_right(@waiting, @running, task)
@@ -217,7 +217,7 @@ pub inline fn Supervisor.begin(edit self, task: Task) -> Bool uses Board {
 }
 
 pub inline fn Supervisor.check_in(edit self, task: Task) uses Board {
-  require @every_round.has(task) or @roster.everyone.has(task)
+  require @routine.has(task) or @roster.everyone.has(task)
 
   claim Board.feed never called
   claim every other: Task {
@@ -230,6 +230,14 @@ pub inline fn Supervisor.check_in(edit self, task: Task) uses Board {
 
   // In normal mode, no task checks in that the supervisor wouldn't miss, unless it's paused.
   claim @active().has(task) or @mode() == :safe or @paused.has(task)
+
+  // A resting task's check-in counts for nothing.
+  if not @routine.has(task) and @on_duty().has(task) {
+    hint.cold_path()
+    if @roster.timed.has(task) { @deadlines.restart(@roster, task, Board.elapsed_ticks()) }
+    @unheard.remove(task)
+    @routine = untimed(@allowed, @roster).difference(@unheard)
+  }
 
   proof flips_are_right(@waiting, @running, task)
 
@@ -248,11 +256,6 @@ pub inline fn Supervisor.check_in(edit self, task: Task) uses Board {
   @running.remove(task)
   prove @waiting == without(old @waiting, task) and @running == without(old @running, task)
   record.save_suspects(@suspects)
-  if not @every_round.has(task) and @roster.timed.has(task) {
-    hint.cold_path()
-    @deadlines.restart(@roster, task, Board.elapsed_ticks())
-    @unheard.remove(task)
-  }
 }
 
 // Rests an optional task for as long as firmware likes, or until the next boot. Returns true if the
@@ -380,7 +383,7 @@ inline fn Supervisor.count_healthy(edit self, ticks: Ticks) {
 
   @healthy_ticks = 0
   @strikes = recovery.forgive(@strikes, @policy)
-  @unheard = timed(active_in(recovery.mode_after(@strikes, @policy), @roster), @roster)
+  @unheard = active_in(recovery.mode_after(@strikes, @policy), @roster)
   @update_allowed()
   record.save_history(History { failures: @failures, strikes: @strikes })
 }
@@ -388,8 +391,8 @@ inline fn Supervisor.count_healthy(edit self, ticks: Ticks) {
 // Call this after a change to the mode, or to who's paused.
 inline fn Supervisor.update_allowed(edit self) {
   @allowed = active_in(recovery.mode_after(@strikes, @policy), @roster).difference(@paused)
-  @every_round = untimed(@allowed, @roster)
-  @all_awaited = word_of(@every_round, TaskSet {})
+  @routine = untimed(@allowed, @roster).difference(@unheard)
+  @all_awaited = word_of(untimed(@allowed, @roster), TaskSet {})
 }
 
 // Whether the record in this memory is up to date.

@@ -198,3 +198,36 @@ test "a pause ends the lateness of a task that began late, but not of one that r
   rig.pause_at(130, now => only_at(now, began, :begin))
   expect rig.run_out(busy, idle) == ticks
 }
+
+test "nothing is forgiven until a resumed task has checked in" {
+  var rig = Rig(each(none, 100))
+  rig.fail_times(1)
+  rig.pause_at(0, idle)
+  rig.resume_at(71_990, idle)
+  (check_in, forgiven) = each((71_995, 72_000), (72_010, 72_020))
+  rig.run(forgiven - 1, busy, now => only_at(now, check_in, :both))
+  expect rig.supervisor.strikes == 1
+  rig.run(forgiven, busy, idle)
+  expect rig.supervisor.strikes == 0
+}
+
+test "a dead task that's resumed as each healthy hour ends still brings safe mode" {
+  var rig = Rig(each(none, 100))
+  for _ in 0..3 {
+    rig.pause_at(0, idle)
+    rig.resume_at(72_000, idle)
+    _ = rig.run_out(busy, idle)
+  }
+
+  expect rig.supervisor.mode() == :safe
+}
+
+test "a check-in before the pause counts toward forgiving, and one while resting doesn't" {
+  var rig = Rig(each(none, 100))
+  rig.fail_times(1)
+  check_in = each(9, 10)
+  rig.pause_at(10, now => only_at(now, check_in, :check_in))
+  rig.resume_at(71_990, now => only_at(now, check_in, :check_in))
+  rig.run(72_000, busy, idle)
+  expect rig.supervisor.strikes == Int(check_in == 10)
+}
