@@ -30,6 +30,9 @@ type Model {
   checked_in: Set<Job> = Set(),
   heard: Set<Job> = Set(),
   found_late: Set<Job> = Set(),
+  paused: Set<Job> = Set(),
+  // Who has been resumed from a rest during this round, and so needn't check in before it ends.
+  excused: Set<Job> = Set(),
   is_damaged: Bool = false,
   is_safe: Bool = false,
   failures: Int = 0,
@@ -38,33 +41,47 @@ type Model {
   missing: List<Text> = [],
 }
 
-fn Model.runs(self, job: Job) -> Bool { job == :heat or not @is_safe }
+fn Model.may_begin(self, job: Job) -> Bool { job == :heat or not (@is_safe or @paused.has(job)) }
+fn Model.runs(self, job: Job) -> Bool { @may_begin(job) or @is_at_work(job) }
 fn Model.is_at_work(self, job: Job) -> Bool { @at_work_since[Int(job)] is not none }
 
 fn Model.is_late(self, job: Job) -> Bool {
   timing = @timings[Int(job)] else return false
   if not @runs(job) { return false }
-  @now - @silent_since[Int(job)] > timing.deadline
-    or (timing.work_limit is some(limit)
-      and @at_work_since[Int(job)] is some(began)
-      and @now - began > limit)
+  (not @paused.has(job) and @now - @silent_since[Int(job)] > timing.deadline)
+    or (@at_work_since[Int(job)] is some(began)
+      and @now - began > (timing.work_limit else timing.deadline))
 }
 
 fn Model.awaits(self, job: Job) -> Bool {
   if @timings[Int(job)] is not none { return @found_late.has(job) }
-  @runs(job) and not @checked_in.has(job)
+  @runs(job) and not @checked_in.has(job) and not @excused.has(job)
 }
 
 fn Model.begin(edit self, job: Job) {
-  if @runs(job) and not @is_at_work(job) { @at_work_since[Int(job)] = @now }
+  if @may_begin(job) and not @is_at_work(job) { @at_work_since[Int(job)] = @now }
 }
 
 fn Model.check_in(edit self, job: Job) {
+  if not @runs(job) { return }
   @checked_in.add(job)
   @heard.add(job)
   _ = @found_late.swap_remove(job)
   @silent_since[Int(job)] = @now
   @at_work_since[Int(job)] = none
+}
+
+fn Model.pause(edit self, job: Job) {
+  if job == :heat or @paused.has(job) { return }
+  @paused.add(job)
+  _ = @found_late.swap_remove(job)
+}
+
+fn Model.resume(edit self, job: Job) {
+  if not @paused.has(job) { return }
+  if not @runs(job) { @excused.add(job) }
+  _ = @paused.swap_remove(job)
+  @silent_since[Int(job)] = @now
 }
 
 fn Model.poll(edit self) {
@@ -73,6 +90,7 @@ fn Model.poll(edit self) {
   @healthy += @elapsed
   @elapsed = 0
   @checked_in = Set()
+  @excused = Set()
   if @healthy >= healthy_stretch and Job.all.all(job => @heard.has(job) or not @runs(job)) {
     for job in Job.all {
       if not @runs(job) { @silent_since[Int(job)] = @now }
@@ -128,18 +146,38 @@ fn Machine.boot(take chip: Chip, timings: Timings) -> Machine {
   Machine { chip, supervisor, tasks }
 }
 
-type Move = begin(Job) | check_in(Job) | poll | tick | cut_power | damage_and_cut_power
+type Move =
+  | begin(Job)
+  | check_in(Job)
+  | pause(Job)
+  | resume(Job)
+  | poll
+  | tick
+  | cut_power
+  | damage_and_cut_power
 
 fn make(move: Move, edit machine: Machine, edit model: Model) {
   match move {
     :begin(job) => {
       may_run = with Board = edit machine.chip { machine.supervisor.begin(machine.tasks[Int(job)]) }
-      expect may_run == model.runs(job)
+      expect may_run == model.may_begin(job)
       model.begin(job)
     }
     :check_in(job) => {
       with Board = edit machine.chip { machine.supervisor.check_in(machine.tasks[Int(job)]) }
       model.check_in(job)
+    }
+    :pause(job) => {
+      is_paused = with Board = edit machine.chip {
+        machine.supervisor.pause(machine.tasks[Int(job)])
+      }
+
+      model.pause(job)
+      expect is_paused == model.paused.has(job)
+    }
+    :resume(job) => {
+      with Board = edit machine.chip { machine.supervisor.resume(machine.tasks[Int(job)]) }
+      model.resume(job)
     }
     :poll => {
       with Board = edit machine.chip { machine.supervisor.poll() }
@@ -172,11 +210,14 @@ fn make(move: Move, edit machine: Machine, edit model: Model) {
   expect machine.supervisor.strikes == min(model.strikes, strike_limit)
   expect (machine.supervisor.mode() == :safe) == model.is_safe
   expect machine.supervisor.roster.names_of(machine.supervisor.blame.missing) == model.missing
+  for job in Job.all {
+    expect machine.supervisor.paused.has(machine.tasks[Int(job)]) == model.paused.has(job)
+  }
 }
 
 // Single moves seldom add up to a feed or a reset, so a step may also be a run of ticks in which
-// all the jobs check in, or all but one.
-type Step = one(Move) | ticks(Run)
+// all the jobs check in, or all but one. That one may be paused for the run, at work or not.
+type Step = one(Move) | ticks(Run) | paused_for(Run) | paused_at_work(Run)
 data Run { length: Int, silent: Job? } where 1 <= length <= 12
 
 test "the supervisor agrees with a plain model" (steps: List<Step>) { compare([none; 3], steps) }
@@ -190,14 +231,25 @@ fn compare(timings: Timings, steps: [Step]) {
   for step in steps {
     match step {
       :one(move) => make(move, edit machine, edit model)
-      :ticks(run) => for _ in 0..run.length {
-        make(:tick, edit machine, edit model)
-        for job in Job.all {
-          if run.silent != job { make(:check_in(job), edit machine, edit model) }
-        }
-
-        make(:poll, edit machine, edit model)
+      :ticks(run) => make_run(run, edit machine, edit model)
+      :paused_for(run) | :paused_at_work(run) => {
+        job = run.silent else Job.turn
+        if step is :paused_at_work(_) { make(:begin(job), edit machine, edit model) }
+        make(:pause(job), edit machine, edit model)
+        make_run(run, edit machine, edit model)
+        make(:resume(job), edit machine, edit model)
       }
     }
+  }
+}
+
+fn make_run(run: Run, edit machine: Machine, edit model: Model) {
+  for _ in 0..run.length {
+    make(:tick, edit machine, edit model)
+    for job in Job.all {
+      if run.silent != job { make(:check_in(job), edit machine, edit model) }
+    }
+
+    make(:poll, edit machine, edit model)
   }
 }

@@ -64,6 +64,7 @@ pub data PlainSupervisor {
   healthy_ticks: Int = 0,
   waiting: TaskSet = TaskSet {},
   running: TaskSet = TaskSet {},
+  paused: TaskSet = TaskSet {},
   // The tasks that have checked in during this healthy stretch.
   heard: TaskSet = TaskSet {},
   // These times are ticks since the machine started.
@@ -124,17 +125,19 @@ fn PlainSupervisor.start_again(edit self, is_watchdog_reset: Bool) {
 fn PlainSupervisor.is_safe(self) -> Bool { @history.strikes >= @policy.strike_limit }
 
 pub fn PlainSupervisor.active(self) -> TaskSet {
-  if @is_safe() { @roster.essential } else { @roster.everyone }
+  in_mode = if @is_safe() { @roster.essential } else { @roster.everyone }
+  TaskSet { bits: in_mode.bits & ~@paused.bits }
 }
 
-fn PlainSupervisor.start_round(edit self) { @waiting.bits = @active().bits & ~@roster.timed.bits }
+fn PlainSupervisor.runs(self) -> TaskSet { TaskSet { bits: @active().bits | @running.bits } }
+
+fn PlainSupervisor.start_round(edit self) { @waiting.bits = @runs().bits & ~@roster.timed.bits }
 fn PlainSupervisor.now(self) -> Int { @last_feed + Board.elapsed_ticks() }
 
 fn PlainSupervisor.is_late(self, index: Int) -> Bool {
   limits = @roster.limits[index]
   has(@roster.timed, index)
-    and has(@active(), index)
-    and (@now() - @silent_since[index] > limits.deadline
+    and ((has(@active(), index) and @now() - @silent_since[index] > limits.deadline)
       or (has(@running, index) and @now() - @began[index] > limits.work))
 }
 
@@ -150,11 +153,29 @@ pub fn PlainSupervisor.begin(edit self, task: Task) -> Bool {
 }
 
 pub fn PlainSupervisor.check_in(edit self, task: Task) {
+  @heard.bits |= bit_of(task) & @runs().bits
   @waiting.bits &= ~bit_of(task)
   @running.bits &= ~bit_of(task)
-  @heard.bits |= bit_of(task)
   @silent_since[task.index] = @now()
   @save_suspects()
+}
+
+pub fn PlainSupervisor.pause(edit self, task: Task) -> Bool {
+  if not has(@roster.essential, task.index) and not has(@paused, task.index) {
+    @paused.bits |= bit_of(task)
+    if has(@roster.timed, task.index) or not has(@running, task.index) {
+      @waiting.bits &= ~bit_of(task)
+    }
+
+    @save_suspects()
+  }
+
+  has(@paused, task.index)
+}
+
+pub fn PlainSupervisor.resume(edit self, task: Task) {
+  if has(@paused, task.index) { @silent_since[task.index] = @now() }
+  @paused.bits &= ~bit_of(task)
 }
 
 pub fn PlainSupervisor.poll(edit self) {
@@ -177,7 +198,7 @@ pub fn PlainSupervisor.poll(edit self) {
 
 fn PlainSupervisor.count_healthy(edit self, ticks: Ticks) {
   @healthy_ticks += ticks
-  if @healthy_ticks < @policy.healthy_stretch or @active().bits & ~@heard.bits != 0 { return }
+  if @healthy_ticks < @policy.healthy_stretch or @runs().bits & ~@heard.bits != 0 { return }
   for index in 0..16 {
     if not has(@active(), index) { @silent_since[index] = @last_feed }
   }

@@ -43,6 +43,7 @@ fn expect_same_chips(chip: Chip, plain: Chip) {
 fn expect_same_supervisors(supervisor: Supervisor, plain: PlainSupervisor) {
   expect supervisor.waiting == plain.waiting and supervisor.running == plain.running
   expect supervisor.active() == plain.active() and supervisor.blame == plain.blame
+  expect supervisor.paused == plain.paused
   expect supervisor.failures == plain.history.failures
   expect supervisor.strikes == plain.history.strikes
   expect supervisor.found_damage == plain.found_damage
@@ -63,22 +64,26 @@ fn Twins.boot(take chip: Chip, roster: Roster, policy: Policy, lasts_for: Int? =
   Twins { chip, supervisor, plain_chip, plain }
 }
 
-type Call = begin(Task) | check_in(Task) | poll
+type Call = begin(Task) | check_in(Task) | pause(Task) | resume(Task) | poll
 
 fn Twins.call(edit self, call: Call) {
-  var tap = Tap {}, plain_tap = Tap {}, may_run = false
+  var tap = Tap {}, plain_tap = Tap {}, answer = false
   with Board = edit @chip, Board = edit tap {
     match call {
-      :begin(task) => may_run = @supervisor.begin(task)
+      :begin(task) => answer = @supervisor.begin(task)
       :check_in(task) => @supervisor.check_in(task)
+      :pause(task) => answer = @supervisor.pause(task)
+      :resume(task) => @supervisor.resume(task)
       :poll => @supervisor.poll()
     }
   }
 
   with Board = edit @plain_chip, Board = edit plain_tap {
     match call {
-      :begin(task) => expect @plain.begin(task) == may_run
+      :begin(task) => expect @plain.begin(task) == answer
       :check_in(task) => @plain.check_in(task)
+      :pause(task) => expect @plain.pause(task) == answer
+      :resume(task) => @plain.resume(task)
       :poll => @plain.poll()
     }
   }
@@ -123,6 +128,8 @@ type Step =
   | begin(Index)
   | check_in(Index)
   | work(Index)
+  | pause(Index)
+  | resume(Index)
   | poll
   | ticks(Few)
   | rounds(Few, Index?)
@@ -151,6 +158,8 @@ fn compare(setup: Setup, timings: [Timing?], steps: [Step]) {
       :begin(index) => twins.call(:begin(tasks[index % tasks.size]))
       :check_in(index) => twins.call(:check_in(tasks[index % tasks.size]))
       :work(index) => twins.work(tasks[index % tasks.size])
+      :pause(index) => twins.call(:pause(tasks[index % tasks.size]))
+      :resume(index) => twins.call(:resume(tasks[index % tasks.size]))
       :poll => twins.call(:poll)
       :ticks(count) => for _ in 0..count { twins.tick() }
       :rounds(count, absent) => for _ in 0..count {
