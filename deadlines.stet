@@ -10,16 +10,21 @@ import hint
 import ./board { Ticks }
 import ./roster { Roster, Task, TaskSet, max_tasks }
 
-// A reading of the timer plus a deadline.
-type Due = Int where 0 <= it <= 2 * 0xffff_ffff
+// At most a reading of the timer plus a work limit.
+type Spare = Int where 0 <= it <= 2 * 0xffff_ffff
+
+// There's room for a deadline plus a Spare.
+const max_due = 3 * 0xffff_ffff
+
+type Due = Int where 0 <= it <= max_due
 
 pub type Deadlines {
   // For each task, the last reading of the timer at which it's in time.
   pub readonly due: [Due; max_tasks],
-  // The same by its work limit alone, if it's at work.
-  pub readonly work_due: [Due; max_tasks],
+  // How much later than that its work limit runs out, if it's at work. No feed changes the gap.
+  pub readonly spare: [Spare; max_tasks] = [0; max_tasks],
 }
-  claim every index in 0..max_tasks { @due[index] <= @work_due[index] }
+  claim every index in 0..max_tasks { @due[index] + @spare[index] <= max_due }
 
 // The timer starts with the machine, so the time that the boot took counts.
 pub fn Deadlines.new(roster: Roster) -> Deadlines {
@@ -28,23 +33,32 @@ pub fn Deadlines.new(roster: Roster) -> Deadlines {
   hint.no_inline()
   var due: [Due; max_tasks] = [0; max_tasks]
   for index in 0..max_tasks { due[index] = Int(roster.limits[index].deadline) }
-  Deadlines { due, work_due: due }
+  Deadlines { due }
 }
 
 // This never puts the time off, so beginning again doesn't restart the work limit.
-pub fn Deadlines.begin(edit self, roster: Roster, task: Task, elapsed: Ticks, is_at_work: Bool) {
+pub inline fn Deadlines.begin(
+  edit self,
+  roster: Roster,
+  task: Task,
+  elapsed: Ticks,
+  is_at_work: Bool,
+) {
   work_due = Int(elapsed) + Int(roster.limits[task.index].work)
   @due[task.index] = min(@due[task.index], work_due)
-  if not is_at_work { @work_due[task.index] = work_due }
+  if not is_at_work { @spare[task.index] = work_due - @due[task.index] }
 }
 
 // A paused task is held only to the limit on work that's under way.
-pub fn Deadlines.pause(edit self, task: Task) { @due[task.index] = @work_due[task.index] }
+pub fn Deadlines.pause(edit self, task: Task) {
+  @due[task.index] += @spare[task.index]
+  @spare[task.index] = 0
+}
 
 // The task has checked in, or has been resumed with no work under way.
 pub fn Deadlines.restart(edit self, roster: Roster, task: Task, elapsed: Ticks) {
   @due[task.index] = Int(elapsed) + Int(roster.limits[task.index].deadline)
-  @work_due[task.index] = @due[task.index]
+  @spare[task.index] = 0
 }
 
 // Which of these tasks are late.
@@ -79,12 +93,10 @@ pub fn Deadlines.feed(edit self, roster: Roster, watched: TaskSet, elapsed: Tick
 
   hint.no_inline()
   for index in 0..max_tasks {
-    if has(watched, index) {
-      @due[index] -= elapsed
-      @work_due[index] -= elapsed
+    @due[index] = if has(watched, index) {
+      @due[index] - elapsed
     } else {
-      @due[index] = Int(roster.limits[index].deadline)
-      @work_due[index] = @due[index]
+      Int(roster.limits[index].deadline)
     }
   }
 }

@@ -231,12 +231,16 @@ pub inline fn Supervisor.check_in(edit self, task: Task) uses Board {
   // In normal mode, no task checks in that the supervisor wouldn't miss, unless it's paused.
   claim @active().has(task) or @mode() == :safe or @paused.has(task)
 
-  // A resting task's check-in counts for nothing.
-  if not @routine.has(task) and @on_duty().has(task) {
+  if not @routine.has(task) {
     hint.cold_path()
     if @roster.timed.has(task) { @deadlines.restart(@roster, task, Board.elapsed_ticks()) }
-    @unheard.remove(task)
-    @routine = untimed(@allowed, @roster).difference(@unheard)
+
+    // A resting task's check-in shows nothing about its health.
+    if @unheard.has(task) and @on_duty().has(task) {
+      hint.cold_path()
+      @unheard.remove(task)
+      @routine = untimed(@allowed, @roster).difference(@unheard)
+    }
   }
 
   proof flips_are_right(@waiting, @running, task)
