@@ -1,7 +1,7 @@
 // Tasks with deadlines, at the incubator's timings. The numbered cases are the ticket's.
 
-import ./rig { Act, Rig, busy, hourly, idle, only_at }
-import ../board { Address, Board, Ticks, Window }
+import ./rig { Act, FastBoard, Rig, busy, hourly, idle, only_at }
+import ../board { Address, Board }
 import ../watchdog { Supervisor }
 
 test "case 2: a silent task stops the feeds just after its deadline, and is named" {
@@ -176,21 +176,6 @@ test "a check-in while resting doesn't count toward ending probation" {
   rig.fail_times(3)
   _ = rig.run_out(busy, now => only_at(now, 72_000, :check_in))
   expect rig.supervisor.mode() == :safe
-}
-
-// Time passes in large steps on this board, so that a test can reach 2^32 ticks and more.
-type FastBoard { elapsed: Ticks = 0, feeds: Int = 0 }
-
-FastBoard is Board {
-  forward reset_cause, clear_reset_cause, load, store
-
-  fn feed_window(self) -> Window { Window { opens: 1, closes: Ticks.max_value() } }
-  fn elapsed_ticks(self) -> Ticks { @elapsed }
-
-  fn feed(edit self) {
-    @elapsed = 0
-    @feeds += 1
-  }
 }
 
 test "the longest deadline stays exact, and holds up forgiving, over many times 2^32 ticks" {

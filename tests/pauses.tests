@@ -1,6 +1,6 @@
 // Pausing and resuming, at the incubator's timings. The numbered cases are the ticket's.
 
-import ./rig { Act, Rig, busy, idle, only_at }
+import ./rig { Act, FastBoard, Rig, busy, idle, only_at }
 import ../board { Board }
 import ../roster { Task }
 
@@ -230,4 +230,24 @@ test "a check-in before the pause counts toward forgiving, and one while resting
   rig.resume_at(71_990, now => only_at(now, check_in, :check_in))
   rig.run(72_000, busy, idle)
   expect rig.supervisor.strikes == Int(check_in == 10)
+}
+
+test "a pause may last many times 2^32 ticks, and the longest deadline is exact after it" {
+  var rig = Rig(4_294_967_295), board = FastBoard {}
+  overrun = u32(each(0, 1))
+  expect rig.pause(rig.task)
+  for round in 1..=11 {
+    if round == 10 {
+      board.elapsed = 4_000_000_000
+      with Board = edit rig.chip, Board = edit board { rig.supervisor.resume(rig.task) }
+    }
+
+    board.elapsed = if round <= 10 { 4_294_967_295 } else { 4_000_000_000 + overrun }
+    with Board = edit rig.chip, Board = edit board {
+      rig.supervisor.check_in(rig.thermostat)
+      rig.supervisor.poll()
+    }
+  }
+
+  expect board.feeds == 11 - overrun
 }

@@ -1,6 +1,6 @@
 // Two-task firmware at the incubator's timings, for the tests in this folder.
 
-import ../board { Board, Window }
+import ../board { Board, Ticks, Window }
 import ../chip { Chip }
 import ../roster { Role, Roster, Task }
 import ../watchdog { Supervisor }
@@ -90,5 +90,20 @@ pub fn hourly(now: Int, work: Int) -> Act {
     :begin
   } else {
     only_at(now % 72_000, work, :check_in)
+  }
+}
+
+// Time passes in large steps on this board, so that a test can reach 2^32 ticks and more.
+pub data FastBoard { elapsed: Ticks = 0, feeds: Int = 0 }
+
+pub FastBoard is Board {
+  forward reset_cause, clear_reset_cause, load, store
+
+  fn feed_window(self) -> Window { Window { opens: 1, closes: Ticks.max_value() } }
+  fn elapsed_ticks(self) -> Ticks { @elapsed }
+
+  fn feed(edit self) {
+    @elapsed = 0
+    @feeds += 1
   }
 }
