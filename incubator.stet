@@ -111,7 +111,8 @@ pub type Incubator {
   claim @supervisor.roster.essential.has(task_of(:thermostat))
   claim @supervisor.roster.everyone == staff.roster.everyone
   claim @supervisor.roster.essential == staff.roster.essential
-  claim @supervisor.roster.timed.is_empty()
+  claim @supervisor.roster.timed.is_empty() and @supervisor.paused.is_empty()
+  claim @supervisor.awaits_unheard()
   claim @supervisor.policy == Policy {}
   claim @supervisor.is_saved_in(@chip.memory) and @chip.cause == :power_on
 
@@ -176,6 +177,7 @@ fn boot(edit chip: Chip) -> Supervisor {
   claim result.policy == Policy {}
     and result.running.is_empty()
     and result.waiting == result.active()
+  claim result.paused.is_empty() and result.awaits_unheard()
   claim result.roster.everyone == staff.roster.everyone
     and result.roster.essential == staff.roster.essential
     and result.roster.timed.is_empty()
@@ -278,6 +280,10 @@ inline fn Incubator.run_jobs(edit self, fault: Fault?) {
   }
 
   if @now % slot != 0 { return }
+  prove every job: Job {
+    if @supervisor.waiting.has(task_of(job)) { @supervisor.active().has(task_of(job)) }
+  }
+
   @run_if_due(:thermostat, fault)
   @run_if_due(:turner, fault)
   @run_if_due(:display, fault)
@@ -302,6 +308,9 @@ inline fn Incubator.poll(edit self) {
 
   if not @volatile.is_frozen {
     with Board = edit @chip { @supervisor.poll() }
+    prove @supervisor.is_saved_in(@chip.memory) by {
+      cases @supervisor.strikes == old @supervisor.strikes
+    }
   }
 }
 
@@ -424,6 +433,7 @@ inline fn Incubator.run_if_due(edit self, job: Job, fault: Fault?) {
   prove @supervisor.roster.everyone.has(task) and not @supervisor.roster.timed.has(task)
   may_run = with Board = edit @chip { @supervisor.begin(task) }
   if not may_run { return }
+  prove @supervisor.waiting.has(task) or @supervisor.routine.has(task)
 
   if fault == :freeze(job) {
     @volatile.is_frozen = true
@@ -445,4 +455,10 @@ inline fn Incubator.run_if_due(edit self, job: Job, fault: Fault?) {
   }
 
   with Board = edit @chip { @supervisor.check_in(task) }
+  prove if is_repeat {
+    @supervisor.waiting == old @supervisor.waiting
+      and @supervisor.running == old @supervisor.running
+  }
+
+  prove if is_repeat { identical(@supervisor, old @supervisor) }
 }

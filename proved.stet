@@ -57,8 +57,7 @@ pub fn poll_is_harmless(edit supervisor: Supervisor, edit chip: Chip) {
 // Tasks that keep to time never cause a reset. If the supervisor is polled before each tick and the
 // chip resets, then some task is still awaited, and any such task has been silent for longer than
 // the window. This follows any one task that has no deadline, and returns the length of its
-// silence. That includes the time that the boot took, but not the time for which safe mode rested
-// it.
+// silence. That includes the time that the boot took, but not the time for which it rested.
 pub fn run_polled(
   edit supervisor: Supervisor,
   edit chip: Chip,
@@ -82,8 +81,8 @@ pub fn run_polled(
     invariant chip.is_running and silence >= 0
     invariant if is_untimed and supervisor.waiting.has(watched) { silence >= chip.elapsed }
 
-    prove if supervisor.waiting.has(watched) { supervisor.active().has(watched) }
-    if step == :check_in(watched) or not supervisor.active().has(watched) { silence = 0 }
+    prove if supervisor.waiting.has(watched) { supervisor.on_duty().has(watched) }
+    if step == :check_in(watched) or not supervisor.on_duty().has(watched) { silence = 0 }
     if step == :tick {
       take_step(edit supervisor, edit chip, :poll)
       silence += 1
@@ -122,6 +121,7 @@ fn boot(edit chip: Chip, roster: Roster, policy: Policy) -> Supervisor {
     chip.is_running and chip.cause == :power_on and is_saved(result, chip)
   }
 
+  claim if succeeds { result.paused.is_empty() and result.awaits_unheard() }
   claim if succeeds {
     identical(result.roster, roster)
       and result.policy == policy

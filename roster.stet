@@ -57,6 +57,8 @@ internal fn TaskSet.intersection(self, other: TaskSet) -> TaskSet {
 }
 
 internal fn TaskSet.difference(self, other: TaskSet) -> TaskSet {
+  claim every task: Task { result.has(task) == (@has(task) and not other.has(task)) }
+
   TaskSet { bits: @bits & ~other.bits }
 }
 

@@ -91,6 +91,8 @@ pub fn Supervisor.boot(take roster: Roster, policy: Policy = Policy {}) -> Super
     result.waiting == untimed(result.active(), result.roster) and result.running.is_empty()
   }
 
+  claim if succeeds { result.paused.is_empty() and result.awaits_unheard() }
+
   claim Board.feed never called
 
   if roster.essential.is_empty() { fail NoEssentialTask {} }
@@ -160,9 +162,7 @@ fn active_in(mode: Mode, roster: Roster) -> TaskSet {
 }
 
 // Those of the tasks that have to check in during every round.
-fn untimed(tasks: TaskSet, roster: Roster) -> TaskSet {
-  TaskSet { bits: tasks.bits & ~roster.timed.bits }
-}
+fn untimed(tasks: TaskSet, roster: Roster) -> TaskSet { tasks.difference(roster.timed) }
 
 fn timed(tasks: TaskSet, roster: Roster) -> TaskSet {
   TaskSet { bits: tasks.bits & roster.timed.bits }
@@ -182,6 +182,7 @@ pub inline fn Supervisor.begin(edit self, task: Task) -> Bool uses Board {
 
   claim Board.feed never called
   claim @waiting == old @waiting
+  claim if (old self).awaits_unheard() { @awaits_unheard() }
   claim result
     == (not @paused.has(task)
       and if @mode() == :safe { @roster.essential.has(task) } else { @roster.everyone.has(task) })
@@ -228,6 +229,11 @@ pub inline fn Supervisor.check_in(edit self, task: Task) uses Board {
     @running.has(other) == (other != task and (old @running).has(other))
   }
 
+  claim if (old self).awaits_unheard() { @awaits_unheard() }
+  claim if (old @routine).has(task) {
+    @unheard == old @unheard and @routine == old @routine and identical(@deadlines, old @deadlines)
+  }
+
   // In normal mode, no task checks in that the supervisor wouldn't miss, unless it's paused.
   claim @active().has(task) or @mode() == :safe or @paused.has(task)
 
@@ -269,6 +275,7 @@ pub fn Supervisor.pause(edit self, task: Task) -> Bool uses Board {
   require @roster.everyone.has(task)
 
   claim Board.feed never called
+  claim if (old self).awaits_unheard() { @awaits_unheard() }
   claim result == not @roster.essential.has(task)
   claim every other: Task {
     @paused.has(other) == ((result and other == task) or (old @paused).has(other))
@@ -289,11 +296,12 @@ pub fn Supervisor.pause(edit self, task: Task) -> Bool uses Board {
 
   // If a task with a deadline has run over its work limit, the next poll finds it late again.
   if @roster.timed.has(task) or not @running.has(task) { @waiting.remove(task) }
-  @deadlines.pause(task)
-  @paused.add(task)
-  @update_allowed()
   @suspects = word_of(@waiting, @running)
   record.save_suspects(@suspects)
+  @deadlines.pause(task)
+  var paused = copy @paused
+  paused.add(task)
+  @reassign(@strikes, paused, @unheard)
   true
 }
 
@@ -311,8 +319,9 @@ pub fn Supervisor.resume(edit self, task: Task) uses Board {
   claim @waiting == old @waiting and @running == old @running
 
   if not @paused.has(task) { return }
-  @paused.remove(task)
-  @update_allowed()
+  var paused = copy @paused
+  paused.remove(task)
+  @reassign(@strikes, paused, @unheard)
 
   // Work that's under way gets no more time, or pausing and resuming could hide a hang for ever.
   if not @running.has(task) { @deadlines.restart(@roster, task, Board.elapsed_ticks()) }
@@ -345,7 +354,8 @@ pub inline fn Supervisor.poll(edit self) uses Board {
   claim untimed(@waiting, @roster)
     == untimed(if Board.feed called { @on_duty() } else { old @waiting }, @roster)
 
-  claim @running == old @running
+  claim @running == old @running and @paused == old @paused
+  claim if (old self).awaits_unheard() { @awaits_unheard() }
 
   // A poll may end safe mode, but never rests a task.
   claim (old @allowed).bits & ~@allowed.bits == 0
@@ -367,6 +377,8 @@ pub inline fn Supervisor.poll(edit self) uses Board {
   if @strikes > 0 { @count_healthy(elapsed) }
   @waiting = untimed(@on_duty(), @roster)
   @suspects = if @running.is_empty() { @all_awaited } else { word_of(@waiting, @running) }
+  prove @suspects == word_of(@waiting, @running)
+  prove @waiting.bits & ~@on_duty().bits == 0
   record.save_suspects(@suspects)
 }
 
@@ -386,17 +398,35 @@ inline fn Supervisor.count_healthy(edit self, ticks: Ticks) {
   }
 
   @healthy_ticks = 0
-  @strikes = recovery.forgive(@strikes, @policy)
-  @unheard = active_in(recovery.mode_after(@strikes, @policy), @roster)
-  @update_allowed()
+  strikes = recovery.forgive(@strikes, @policy)
+  @reassign(strikes, @paused, unheard: active_in(recovery.mode_after(strikes, @policy), @roster))
   record.save_history(History { failures: @failures, strikes: @strikes })
 }
 
-// Call this after a change to the mode, or to who's paused.
-inline fn Supervisor.update_allowed(edit self) {
+// Changes the mode or who's paused, along with everything that's worked out from them.
+inline fn Supervisor.reassign(edit self, strikes: Strikes, paused: TaskSet, unheard: TaskSet) {
+  spec tasks = active_in(recovery.mode_after(strikes, old @policy), old @roster)
+
+  proved require paused.bits & @roster.essential.bits == 0
+  proved require (@running.bits | unheard.bits) & ~tasks.bits == 0
+  proved require @waiting.bits & ~((tasks.bits & ~paused.bits) | @running.bits) == 0
+
+  claim @strikes == strikes and @paused == paused and @unheard == unheard
+
+  @strikes = strikes
+  @paused = paused
+  @unheard = unheard
   @allowed = active_in(recovery.mode_after(@strikes, @policy), @roster).difference(@paused)
   @routine = untimed(@allowed, @roster).difference(@unheard)
   @all_awaited = word_of(untimed(@allowed, @roster), TaskSet {})
+}
+
+// Whether a feed will show that every task with no deadline that runs has checked in during this
+// stretch. Only `resume` can make it false.
+internal spec fn Supervisor.awaits_unheard(self) -> Bool {
+  every task: Task {
+    if @unheard.has(task) and @on_duty().has(task) { @waiting.has(task) or @roster.timed.has(task) }
+  }
 }
 
 // Whether the record in this memory is up to date.

@@ -6,7 +6,7 @@ part of proved
 // had passed at the last feed, by its own count.
 fn run_timed(edit supervisor: Supervisor, edit chip: Chip, steps: [Step]) -> Int {
   proved require chip.is_running and chip.elapsed == 0 and is_saved(supervisor, chip)
-  proved require supervisor.healthy_ticks == 0
+  proved require supervisor.healthy_ticks == 0 and supervisor.awaits_unheard()
 
   spec at_boot = old supervisor.strikes
 
@@ -20,8 +20,8 @@ fn run_timed(edit supervisor: Supervisor, edit chip: Chip, steps: [Step]) -> Int
   for step in steps {
     invariant chip.is_running and chip.cause == old chip.cause and is_saved(supervisor, chip)
     invariant is_on_schedule(supervisor, at_boot, ticks - chip.elapsed, chip.window)
+    invariant supervisor.awaits_unheard()
 
-    prove if supervisor.roster.timed.is_empty() { supervisor.unheard.is_empty() }
     take_step(edit supervisor, edit chip, step)
     if not chip.is_running { break }
     if step == :tick { ticks += 1 }
@@ -139,8 +139,7 @@ pub fn silent_task_is_never_forgiven(
   if not first.active().has(silent) { return true }
   strikes = first.strikes
   for step in steps {
-    invariant first.unheard.has(silent)
-      or (first.waiting.has(silent) and not roster.timed.has(silent))
+    invariant first.unheard.has(silent) and first.active().has(silent)
 
     take_step(edit first, edit chip, step)
   }
