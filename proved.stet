@@ -1,7 +1,7 @@
 // Laws about whole runs of the real supervisor on the simulated chip. This file is only here for
 // its proofs, and the package's users can't import it.
 
-part proofs/cuts, proofs/hatch, proofs/safe_mode
+part proofs/cuts, proofs/hatch, proofs/poll, proofs/safe_mode
 
 import ./board { Address, Board, ResetCause, Ticks, Window, retained_words }
 import ./chip { Chip }
@@ -9,17 +9,19 @@ import ./heat
 import ./incubator { Fault, Incubator }
 import ./record { Blame }
 import ./recovery { Outcome }
-import ./roster { Roster, Task }
+import ./roster { Roster, Task, TaskSet }
 import ./seal { seal }
 import ./watchdog { Policy, Strikes, Supervisor }
 
 // Firmware is any sequence of these.
-pub type Step = begin(Task) | check_in(Task) | poll | tick
+pub type Step = begin(Task) | check_in(Task) | pause(Task) | resume(Task) | poll | tick
 
 fn take_step(edit supervisor: Supervisor, edit chip: Chip, step: Step) {
-  // A step never rests a task, and only a task's own check-in ends its work.
+  // Only its own pause stops a task from beginning, and only its own check-in ends its work.
   claim every task: Task {
-    if (old supervisor).active().has(task) { supervisor.active().has(task) }
+    if (old supervisor).active().has(task) and step != :pause(task) {
+      supervisor.active().has(task)
+    }
   }
 
   claim every task: Task {
@@ -28,13 +30,62 @@ fn take_step(edit supervisor: Supervisor, edit chip: Chip, step: Step) {
     }
   }
 
+  claim if step is :begin(task) and (old supervisor).active().has(task) {
+    supervisor.running.has(task)
+  }
+
   // The record is up to date after every step.
   claim if old chip.is_running and is_saved(old supervisor, old chip) { is_saved(supervisor, chip) }
+
+  // Only a poll can feed the timer, await a task or forgive a failure, and only a tick can reset.
+  claim if step is not :poll | :tick { chip.elapsed == old chip.elapsed }
+  claim if step != :tick {
+    chip.is_running == old chip.is_running and chip.cause == old chip.cause
+  }
+
+  claim if step != :poll {
+    supervisor.strikes == old supervisor.strikes
+      and supervisor.healthy_ticks == old supervisor.healthy_ticks
+  }
+
+  claim if step != :poll {
+    every task: Task {
+      if supervisor.waiting.has(task) {
+        (old supervisor.waiting).has(task) and step != :check_in(task)
+      }
+    }
+  }
+
+  claim if step == :poll and old chip.is_running {
+    is_polled(old supervisor, old chip, supervisor, chip)
+  }
+
+  claim if step == :tick and old chip.is_running {
+    chip.is_running == (old chip.elapsed < chip.window.closes)
+      and Int(chip.elapsed) == Int(old chip.elapsed) + Int(chip.is_running)
+      and chip.cause == if chip.is_running { old chip.cause } else { :too_late }
+  }
+
+  claim if (old supervisor).awaits_unheard() and step is not :resume(_) {
+    supervisor.awaits_unheard()
+  }
+
+  claim every task: Task {
+    if (old supervisor.unheard).has(task) and step != :check_in(task) {
+      supervisor.unheard.has(task)
+    }
+  }
+
+  claim if not (old supervisor.unheard).intersection((old supervisor).on_duty()).is_empty() {
+    supervisor.strikes == old supervisor.strikes
+  }
 
   match step {
     :begin(task) => with Board = edit chip { _ = supervisor.begin(task) }
     :check_in(task) => with Board = edit chip { supervisor.check_in(task) }
-    :poll => with Board = edit chip { supervisor.poll() }
+    :pause(task) => with Board = edit chip { _ = supervisor.pause(task) }
+    :resume(task) => with Board = edit chip { supervisor.resume(task) }
+    :poll => poll(edit supervisor, edit chip)
     :tick => chip.tick()
   }
 }
@@ -85,6 +136,8 @@ pub fn run_polled(
     if step == :check_in(watched) or not supervisor.on_duty().has(watched) { silence = 0 }
     if step == :tick {
       take_step(edit supervisor, edit chip, :poll)
+      proof watchdog.some_task_is_on_duty(supervisor)
+      prove is_hopeless or chip.elapsed < chip.window.closes or not supervisor.waiting.is_empty()
       silence += 1
     }
 
@@ -96,15 +149,19 @@ pub fn run_polled(
 }
 
 // No task's silence goes unnoticed, whatever the others do. Its last check-in may earn one more
-// feed, so if it has no deadline, the reset comes within two windows.
+// feed, so if it has no deadline, the reset comes within two windows. Once it's at work, no pausing
+// or resuming puts that off.
 pub fn run_without(edit supervisor: Supervisor, edit chip: Chip, steps: [Step], silent: Task) {
-  require supervisor.active().has(silent), not supervisor.roster.timed.has(silent)
-  require not steps.has(:check_in(silent))
+  require supervisor.running.has(silent)
+    or (supervisor.active().has(silent) and not steps.has(:pause(silent)))
+  require not supervisor.roster.timed.has(silent), not steps.has(:check_in(silent))
 
   claim if steps.count(step => step == :tick) > 2 * Int(chip.window.closes) { not chip.is_running }
 
   for at, step in steps {
-    invariant supervisor.active().has(silent) and not supervisor.roster.timed.has(silent)
+    invariant supervisor.running.has(silent)
+      or (supervisor.active().has(silent) and not steps.has(:pause(silent)))
+    invariant not supervisor.roster.timed.has(silent)
     invariant if chip.is_running {
       steps[..at].count(done => done == :tick)
         <= Int(chip.elapsed)
@@ -221,6 +278,7 @@ pub fn hung_task_is_named(
   run(edit first, edit chip, later)
   if chip.is_running { return true }
 
+  prove first.running.has(hung) and first.saved_record().suspects.missing.has(hung)
   _ = try_boots(edit chip, roster, policy, cuts)
   blame = boot(edit chip, roster, policy).blame
   prove blame == first.saved_record().suspects

@@ -141,7 +141,7 @@ fn Blame.unpack(payload: u32) -> Blame {
 }
 
 // Bit 31 is is_counted, bits 27 to 30 are the strikes, and the low 27 bits are the failures.
-fn History.pack(self) -> u32 {
+internal fn History.pack(self) -> u32 {
   (u32(Int(@is_counted)) << 31) | (u32(@strikes) << 27) | u32(@failures)
 }
 

@@ -23,6 +23,9 @@ pub fn mode_after(strikes: Strikes, policy: Policy) -> Mode {
 // The strikes that are left after a healthy stretch. A stretch in safe mode shows nothing about the
 // optional tasks, so they return on probation, and one more failure is enough.
 pub fn forgive(strikes: Strikes, policy: Policy) -> Strikes {
+  claim mode_after(result, policy) == :normal
+  claim result < strikes or strikes == 0
+
   match mode_after(strikes, policy) {
     :safe => policy.strike_limit - 1
     :normal => 0

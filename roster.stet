@@ -53,6 +53,8 @@ pub fn TaskSet.union(self, other: TaskSet) -> TaskSet {
 }
 
 internal fn TaskSet.intersection(self, other: TaskSet) -> TaskSet {
+  claim every task: Task { result.has(task) == (@has(task) and other.has(task)) }
+
   TaskSet { bits: @bits & other.bits }
 }
 

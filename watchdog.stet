@@ -55,7 +55,7 @@ pub unique type Supervisor {
   internal readonly deadlines: Deadlines,
   // The record's word of suspects, as it was last stored. A hang may stop the supervisor too, so
   // every call stores it, and doesn't wait until the deadline to note who's missing.
-  suspects: u64,
+  internal readonly suspects: u64,
   // What that word is at the start of a round in which no task is at work.
   all_awaited: u64,
 }
@@ -164,12 +164,8 @@ fn active_in(mode: Mode, roster: Roster) -> TaskSet {
 // Those of the tasks that have to check in during every round.
 fn untimed(tasks: TaskSet, roster: Roster) -> TaskSet { tasks.difference(roster.timed) }
 
-fn timed(tasks: TaskSet, roster: Roster) -> TaskSet {
-  TaskSet { bits: tasks.bits & roster.timed.bits }
-}
-
 // The tasks that can be late. A resting one never is.
-fn Supervisor.watched(self) -> TaskSet { timed(@on_duty(), @roster) }
+fn Supervisor.watched(self) -> TaskSet { @on_duty().intersection(@roster.timed) }
 
 // Call this before each piece of a task's work, and `check_in` after it. A task that hangs in
 // between is then named even if it had already checked in during this round. It returns false if
@@ -359,6 +355,12 @@ pub inline fn Supervisor.poll(edit self) uses Board {
 
   // A poll may end safe mode, but never rests a task.
   claim (old @allowed).bits & ~@allowed.bits == 0
+  claim (old @unheard).bits & ~@unheard.bits == 0
+
+  // Nothing is forgiven until every task that runs has checked in.
+  claim if not (old @unheard).intersection((old self).on_duty()).is_empty() {
+    @strikes == old @strikes
+  }
 
   has_deadlines = not @roster.timed.is_empty()
   if not has_deadlines and not @waiting.is_empty() { return }
@@ -379,10 +381,13 @@ pub inline fn Supervisor.poll(edit self) uses Board {
   @suspects = if @running.is_empty() { @all_awaited } else { word_of(@waiting, @running) }
   prove @suspects == word_of(@waiting, @running)
   prove @waiting.bits & ~@on_duty().bits == 0
+  prove untimed(@waiting, @roster) == @waiting
   record.save_suspects(@suspects)
 }
 
 inline fn Supervisor.await_late(edit self, elapsed: Ticks) {
+  claim untimed(@waiting, @roster) == untimed(old @waiting, @roster)
+
   waiting = @waiting.union(@deadlines.late(@watched(), elapsed))
   if waiting == @waiting { return }
   @waiting = waiting
@@ -391,6 +396,9 @@ inline fn Supervisor.await_late(edit self, elapsed: Ticks) {
 }
 
 inline fn Supervisor.count_healthy(edit self, ticks: Ticks) {
+  claim (old @allowed).bits & ~@allowed.bits == 0
+  claim (old @unheard).bits & ~@unheard.bits == 0
+
   total = Int(@healthy_ticks) + Int(ticks)
   if total < @policy.healthy_stretch or not @unheard.intersection(@on_duty()).is_empty() {
     @healthy_ticks = u32(min(total, Int(@policy.healthy_stretch)))
@@ -399,7 +407,10 @@ inline fn Supervisor.count_healthy(edit self, ticks: Ticks) {
 
   @healthy_ticks = 0
   strikes = recovery.forgive(@strikes, @policy)
-  @reassign(strikes, @paused, unheard: active_in(recovery.mode_after(strikes, @policy), @roster))
+  prove active_in(recovery.mode_after(strikes, @policy), @roster) == @roster.everyone
+  prove (@allowed.bits | @running.bits | @unheard.bits) & ~@roster.everyone.bits == 0
+  prove @allowed.bits & @paused.bits == 0
+  @reassign(strikes, @paused, unheard: @roster.everyone)
   record.save_history(History { failures: @failures, strikes: @strikes })
 }
 
@@ -444,6 +455,13 @@ internal spec fn Supervisor.saved_record(self) -> Record {
 
 fn word_of(waiting: TaskSet, running: TaskSet) -> u64 {
   record.seal_suspects(Blame { missing: waiting.union(running), running })
+}
+
+// An essential task never rests, so with no deadlines, each round has a check-in to wait for.
+internal proof fn some_task_is_on_duty(supervisor: Supervisor) {
+  claim if supervisor.roster.timed.is_empty() {
+    not untimed(supervisor.on_duty(), supervisor.roster).is_empty()
+  }
 }
 
 // Flipping a task's bits gives the word that sealing the new sets would.

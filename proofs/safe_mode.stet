@@ -9,18 +9,24 @@ fn run_timed(edit supervisor: Supervisor, edit chip: Chip, steps: [Step]) -> Int
   proved require supervisor.healthy_ticks == 0 and supervisor.awaits_unheard()
 
   spec at_boot = old supervisor.strikes
+  spec may_wait =
+    not (old supervisor.roster.timed).is_empty() or steps.any(step => step is :resume(_))
 
   claim is_saved(supervisor, chip) and supervisor.policy == old supervisor.policy
   claim supervisor.failures == old supervisor.failures and supervisor.blame == old supervisor.blame
   claim chip.window == old chip.window and supervisor.roster.timed == old supervisor.roster.timed
   claim chip.cause == if chip.is_running { old chip.cause } else { :too_late }
-  claim is_on_schedule(supervisor, at_boot, result, chip.window)
+  claim is_on_schedule(supervisor, at_boot, result, chip.window, may_wait)
 
   var ticks = 0
   for step in steps {
     invariant chip.is_running and chip.cause == old chip.cause and is_saved(supervisor, chip)
-    invariant is_on_schedule(supervisor, at_boot, ticks - chip.elapsed, chip.window)
-    invariant supervisor.awaits_unheard()
+    invariant is_on_schedule(supervisor, at_boot, ticks - chip.elapsed, chip.window, may_wait)
+    invariant may_wait or supervisor.awaits_unheard()
+
+    prove if not may_wait and supervisor.waiting.is_empty() {
+      supervisor.unheard.intersection(supervisor.on_duty()).is_empty()
+    }
 
     take_step(edit supervisor, edit chip, step)
     if not chip.is_running { break }
@@ -31,12 +37,17 @@ fn run_timed(edit supervisor: Supervisor, edit chip: Chip, steps: [Step]) -> Int
 }
 
 // A stretch ends at a feed, so it may run over by up to one window. It may run over by more if it
-// has to wait for a task with a deadline.
-spec fn is_on_schedule(supervisor: Supervisor, at_boot: Strikes, fed: Int, window: Window) -> Bool {
+// has to wait for a task with a deadline, or one that was resumed.
+spec fn is_on_schedule(
+  supervisor: Supervisor,
+  at_boot: Strikes,
+  fed: Int,
+  window: Window,
+  may_wait: Bool,
+) -> Bool {
   stretch = Int(supervisor.policy.healthy_stretch)
   limit = supervisor.policy.strike_limit
   healthy = Int(supervisor.healthy_ticks)
-  may_wait = not supervisor.roster.timed.is_empty()
   is_unfinished = may_wait or healthy < max(stretch, 1)
   if supervisor.strikes == 0 {
     at_boot == 0 or fed >= if at_boot >= limit and limit > 1 { 2 * stretch } else { stretch }
@@ -52,8 +63,8 @@ spec fn is_on_schedule(supervisor: Supervisor, at_boot: Strikes, fed: Int, windo
 }
 
 // After any boot, nothing is forgiven until the timer has been fed for a whole healthy stretch.
-// If no task has a deadline, that ends safe mode, or else clears the strikes. After safe mode, a
-// second stretch clears them.
+// If no task has a deadline or is resumed, that ends safe mode, or else clears the strikes. After
+// safe mode, a second stretch clears them.
 pub fn healthy_running_forgives(
   edit chip: Chip,
   roster: Roster,
@@ -73,10 +84,10 @@ pub fn healthy_running_forgives(
     return supervisor.mode() == mode and supervisor.strikes == strikes
   }
 
-  if not roster.timed.is_empty() { return true }
+  if not roster.timed.is_empty() or steps.any(step => step is :resume(_)) { return true }
   is_cleared = mode == :normal or fed >= 2 * stretch + chip.window.closes
   supervisor.mode() == :normal
-    and supervisor.active() == roster.everyone
+    and supervisor.active() == roster.everyone.difference(supervisor.paused)
     and (supervisor.strikes == 0 or not is_cleared)
 }
 
@@ -123,7 +134,8 @@ pub fn power_cut_changes_nothing(
     and not second.found_damage
 }
 
-// However long its deadline, nothing is forgiven while a task that runs has never checked in.
+// However long its deadline, nothing is forgiven while a task that runs has never checked in, even
+// if it was paused for a time.
 pub fn silent_task_is_never_forgiven(
   edit chip: Chip,
   roster: Roster,
@@ -137,12 +149,14 @@ pub fn silent_task_is_never_forgiven(
 
   var first = boot(edit chip, roster, policy)
   if not first.active().has(silent) { return true }
-  strikes = first.strikes
   for step in steps {
-    invariant first.unheard.has(silent) and first.active().has(silent)
+    invariant first.unheard.has(silent)
 
+    (runs, strikes) = (first.active().has(silent) or first.running.has(silent), first.strikes)
+    prove if runs { first.unheard.intersection(first.on_duty()).has(silent) }
     take_step(edit first, edit chip, step)
+    if runs and first.strikes != strikes { return false }
   }
 
-  first.strikes == strikes
+  true
 }
