@@ -1,7 +1,7 @@
 // Laws about whole runs of the real supervisor on the simulated chip. This file is only here for
 // its proofs, and the package's users can't import it.
 
-part proofs/cuts, proofs/hatch, proofs/poll, proofs/safe_mode
+part proofs/cuts, proofs/hatch, proofs/pauses, proofs/poll, proofs/safe_mode
 
 import ./board { Address, Board, ResetCause, Ticks, Window, retained_words }
 import ./chip { Chip }
@@ -32,6 +32,15 @@ fn take_step(edit supervisor: Supervisor, edit chip: Chip, step: Step) {
 
   claim if step is :begin(task) and (old supervisor).active().has(task) {
     supervisor.running.has(task)
+  }
+
+  // A pause lasts until the task is resumed, and no work begins meanwhile.
+  claim if step is :pause(task) and not supervisor.roster.essential.has(task) {
+    supervisor.paused.has(task) and supervisor.running == old supervisor.running
+  }
+
+  claim every task: Task {
+    if is_at_rest(old supervisor, task) and step != :resume(task) { is_at_rest(supervisor, task) }
   }
 
   // The record is up to date after every step.
@@ -212,6 +221,12 @@ fn run(edit supervisor: Supervisor, edit chip: Chip, steps: [Step]) {
   claim every task: Task {
     if (old supervisor.running).has(task) and not steps.has(:check_in(task)) {
       supervisor.running.has(task)
+    }
+  }
+
+  claim every task: Task {
+    if is_at_rest(old supervisor, task) and not steps.has(:resume(task)) {
+      is_at_rest(supervisor, task)
     }
   }
 

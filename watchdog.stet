@@ -464,6 +464,12 @@ internal proof fn some_task_is_on_duty(supervisor: Supervisor) {
   }
 }
 
+internal proof fn resting_task_is_not_awaited(supervisor: Supervisor, task: Task) {
+  require supervisor.paused.has(task), not supervisor.running.has(task)
+
+  claim not supervisor.waiting.has(task)
+}
+
 // Flipping a task's bits gives the word that sealing the new sets would.
 proof fn flips_are_right(waiting: TaskSet, running: TaskSet, task: Task) {
   spec word = word_of(waiting, running)
