@@ -38,11 +38,13 @@ fn main() {
 | `roster.register(name, role)` | Adds one of up to 16 tasks. At least one has to be `:essential`. Register them all before the boot, and in the same order at every boot. |
 | `roster.register_with_deadline(name, role, deadline, work_limit)` | The same, for a slow task (see below). The work limit is optional. |
 | `Supervisor.boot(roster, policy)` | Reads the record. Call it once at each start, and then read `cause`, `blame`, `failures`, `found_damage` and `mode()`. The policy is optional. |
-| `begin(task)` | Marks the task as at work, or returns false if safe mode rests it. |
+| `begin(task)` | Marks the task as at work, or returns false if safe mode or a pause rests it. |
 | `check_in(task)` | Says that the task has finished a piece of work. |
 | `poll()` | Feeds the timer if it may. Call it on every tick, after the tasks. |
+| `pause(task)` | Rests an optional task, and says whether it's now paused (see below). The set `paused` has the tasks that are. |
+| `resume(task)` | Ends the pause. |
 
-A task with no deadline *keeps to time* if it checks in at least once in every `closes` ticks. They count from when the machine starts, so the boot uses some of the first ones, and from when safe mode ends. That can happen at any poll, so **if `begin` returns false, try again soon enough to finish the work within `closes` ticks**, as on the next tick. A task that waits for its next usual turn is late if its period and its work add up to more than that. One that needs more time should have a deadline.
+A task with no deadline *keeps to time* if it checks in at least once in every `closes` ticks. They count from when the machine starts, so the boot uses some of the first ones, and from when safe mode ends. That can happen at any poll, so **if safe mode refuses a `begin`, try again soon enough to finish the work within `closes` ticks**, as on the next tick. A task that waits for its next usual turn is late if its period and its work add up to more than that. One that needs more time should have a deadline.
 
 Put all of its work between `begin` and `check_in`, since a hang elsewhere can't be pinned on a task that has already checked in. The record is brought up to date at each call, so it's right even if the hang stops the supervisor too.
 
@@ -89,7 +91,7 @@ fn main() {
 }
 ```
 
-Such a task holds up the feed only while it's *late*: when more ticks than its deadline have passed since its last check-in (or since the machine started), or more than its work limit since it began. Beginning again doesn't restart that count.
+Such a task holds up the feed only while it's *late*: when more ticks than its deadline have passed since its last check-in (or since the machine started, or it was resumed), or more than its work limit since it began. Beginning again doesn't restart that count.
 
 **A task that stays late brings a reset at most `closes + 1` ticks after its last tick in time.** That's 61 ticks here, or just over 3 s. The reset may come as soon as the task is late, if the last feed was nearly a window before. If it checks in first, no failure is counted.
 
@@ -97,11 +99,62 @@ The next boot names it if it was at work, or if it was late at the last poll and
 
 A hang can go unnoticed for a whole deadline, so keep it short for a task that controls the heater. The watchdog's timer is the only clock. So on real hardware, a tick that falls between a poll's reading and its feed isn't counted, and nor is the time before a feed by other code.
 
+## Pausing
+Eggs aren't turned after day 18, and a turner that just stopped would be taken for dead. So this firmware pauses it for the last three days.
+
+```stet
+import eggs/watchdog { Supervisor }
+import eggs/watchdog/board { Board, Window }
+import eggs/watchdog/chip { Chip }
+import eggs/watchdog/roster { Roster }
+
+const second = 20
+const hour = 3600 * second
+const day = 24 * hour
+
+fn main() {
+  var chip = Chip(Window { opens: 20, closes: 60 }), roster = Roster()
+  thermostat = roster.register("thermostat", :essential)
+  turner = roster.register_with_deadline("turner", :optional, 78_000, work_limit: 30 * second)
+  var supervisor = with Board = edit chip { Supervisor.boot(roster) }
+
+  var now = 0, turns = 0, motor_stops: Int? = none
+  while chip.is_running and now < 21 * day {
+    with Board = edit chip {
+      // A boot starts with nothing paused, so ask on every tick. Pausing again changes nothing.
+      if now >= 18 * day { _ = supervisor.pause(turner) }
+      if supervisor.begin(thermostat) { supervisor.check_in(thermostat) }
+      if now > 0 and now % hour == 0 and supervisor.begin(turner) {
+        turns += 1
+        motor_stops = now + 20 * second
+      }
+
+      if motor_stops == now { supervisor.check_in(turner) }
+      supervisor.poll()
+    }
+
+    chip.tick()
+    now += 1
+  }
+
+  paused = roster.names_of(supervisor.paused).join(", ")
+  Console.print("day {now / day}, {turns} turns, {paused} paused")  // day 21, 431 turns, turner paused
+}
+```
+
+A paused task rests, as an optional one does in safe mode: it can't begin, needn't check in, and doesn't hold up forgiving. Any or all of the optional tasks may be paused, for any length of time. An essential one is refused: `pause` returns false, and changes nothing.
+
+**Work that has already begun still has to end in a check-in,** or a motor that jammed just before the pause would go unnoticed. It has its work limit, or with none, one deadline from its `begin`. A task with no deadline is awaited in each round until it checks in. Resuming gives that work no more time.
+
+A resumed task may begin at once, and its deadline counts from that moment. With no deadline, it has to check in between every two feeds, starting from the next one. Pausing a paused task changes nothing, and nor does resuming one that isn't paused.
+
+Both calls work in safe mode. A pause outlasts it, and a task that's resumed there rests until it ends. **Every boot starts with nothing paused,** so firmware has to keep its own calendar, and pause again what it wants.
+
 ## Power cuts
 The power may be cut at any point in a boot. One that has no good record to start from first puts a *mark* in place of the counts, and writes the real counts last. Until then the record can't pass, and the mark tells the next boot what had been found: new memory, damage, or damage after a failure. A mark has a checksum, like every other word.
 
 ## Safe mode
-Only essential tasks run in safe mode, and only they have to check in. It begins after three failures with no healthy hour between them, or when a boot finds a damaged record. A healthy hour ends it, with no reboot, but a single failure in the next hour brings it back. `Policy` sets both numbers. A healthy hour ends at a feed, and goes on until every task that runs has checked in during it. So a dead task isn't forgiven before its deadline shows it up.
+Only essential tasks run in safe mode, and only they have to check in. It begins after three failures with no healthy hour between them, or when a boot finds a damaged record. A healthy hour ends it, with no reboot, but a single failure in the next hour brings it back. `Policy` sets both numbers. A healthy hour ends at a feed, and goes on until every task that runs has checked in during it, even one that has only just been resumed. So a dead task isn't forgiven before its deadline shows it up.
 
 ## The incubator
 incubator.stet runs a thermostat, an egg turner and a display under the supervisor, and any of them can be made to hang. A tick is 50 ms, and the window is open from 1 s to 3 s. The thermostat holds 37.4 to 37.6 °C in a room at 22 °C. A reset turns the heater off. If it stayed on, the eggs would reach a lethal 40.5 °C in under three minutes.
