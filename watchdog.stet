@@ -378,7 +378,13 @@ pub inline fn Supervisor.poll(edit self) uses Board {
   if has_deadlines { @deadlines.feed(@roster, @watched(), elapsed) }
   if @strikes > 0 { @count_healthy(elapsed) }
   @waiting = untimed(@on_duty(), @roster)
-  @suspects = if @running.is_empty() { @all_awaited } else { word_of(@waiting, @running) }
+  @suspects = if @running.is_empty() {
+    @all_awaited
+  } else {
+    hint.cold_path()
+    word_of(@waiting, @running)
+  }
+
   prove @suspects == word_of(@waiting, @running)
   prove @waiting.bits & ~@on_duty().bits == 0
   prove untimed(@waiting, @roster) == @waiting
