@@ -31,7 +31,7 @@
 - A task that's paused while at work runs until it checks in, and rests from then on. If it has a
   deadline, that work has to end within its work limit, or with none, within a deadline of its `begin`.
   If it has no deadline, it's awaited in each round as before. Resuming it gives that work no more time.
-- A resumed task with no deadline isn't awaited until after the next feed.
+- A task with no deadline that's resumed from a rest isn't awaited until after the next feed.
 - Pausing a paused task changes nothing, and nor does resuming one that isn't paused.
 - A pause outlasts safe mode, and a task that's resumed in safe mode rests until that ends. Every boot
   starts with nothing paused.

@@ -166,32 +166,34 @@ That prints the log of a three-week hatch with three faults. Its 36 million tick
 ## Speed
     stet build bench/main.stet -o tmp/bench && tmp/bench chip 3 && tmp/bench incubator 20
 
-That runs three-week hatches with a hang each day and one long fault. Sixteen tasks on the simulated chip take about 0.9 s a hatch, for 337 million pairs of `begin` and `check_in`. The incubator takes about 0.15 s. Either program peaks at about 0.5 MB. The chip's hatch has measured about 15% slower since deadlines were added, though it uses none. test/slow_tasks.stet runs a hatch in which all 16 tasks have deadlines, in a few seconds.
+That runs three-week hatches with a hang each day and one long fault. Sixteen tasks on the simulated chip take about 0.9 s a hatch, for 337 million pairs of `begin` and `check_in`. The incubator takes about 0.15 s. Either program peaks at about 0.5 MB. test/slow_tasks.stet runs a hatch in which all 16 tasks have deadlines, and test/last_days.stet one in which 15 are paused, in a few seconds.
 
 A check-in works out no checksum. A CRC is linear, so it flips the task's own bits in the word that was last stored, and stores that. The incubator takes a short path on ticks when its jobs would change nothing but the display.
 
 ## What's proved
 For any board:
-- The supervisor feeds only when the timer's last reading was inside the window, and every task with no deadline that runs in this mode has checked in since the last feed.
-- It never feeds when that reading is past the time at which a running task with a deadline is due. Working out that time from the task's limits is only tested.
-- In safe mode, `begin` lets only essential tasks run. In normal mode it lets every task run.
+- The supervisor feeds only when the timer's last reading was inside the window, and every task with no deadline has checked in since the last feed, or has rested for some of that time.
+- It never feeds when that reading is past the time at which a task with a deadline is due, unless that task is resting. Working out that time from the task's limits and pauses is only tested.
+- `begin` never lets a paused task run. Otherwise it lets only essential tasks run in safe mode, and every task in normal mode.
+- An essential task is never paused, and an optional one is never refused a pause. A refusal changes nothing, and nor does pausing a paused task or resuming one that isn't. Neither call pauses or resumes any other task, or excuses its check-in. A boot starts with nothing paused.
 - A task counts as at work only from its own `begin` until its own `check_in`.
 - Each task that `register` adds is new, and keeps the name and role that it was given. `names_of` gives exactly a set's names.
 - A record reads back as it was stored, and one with a single damaged byte is never accepted.
 - The word of suspects that the supervisor keeps up to date by flipping bits is always the one that working out its checksum would give.
 - The supervisor's own code never panics, if it's given only tasks that were registered before the boot.
 
-On the simulated chip, for any window and any order of calls (proved.stet and proofs/):
+On the simulated chip, for any window and any order of calls, with pauses and resumes among them (proved.stet and proofs/):
 - If it's polled on every tick, tasks with no deadlines that keep to time never cause a reset, after a slow boot or at the end of safe mode too. For tasks with deadlines, that's only tested.
-- If a task with no deadline that should be running stops checking in, the machine resets within `2 * closes + 1` ticks.
+- If a task with no deadline that should be running stops checking in and isn't paused, the machine resets within `2 * closes + 1` ticks. If it's at work, pausing and resuming don't put that off.
+- A task that's paused while it isn't at work starts none until it's resumed, in either mode. Meanwhile no feed waits for it, and the boot after a reset doesn't name it, unless the record is damaged.
 - A task that begins and never checks in is named at the boot after that reset. That boot adds exactly one failure (unless the counter is full), and is in safe mode if the recent failures have reached the limit. Booting a second time changes none of this. This assumes that the record isn't damaged meanwhile.
 - Whatever is in the memory, and however many boots have their power cut at whichever writes, the next boot reports the blame and the counts that the first would have. It reports any damage too, unless an earlier boot had made all of its writes.
 - If the watchdog stops some of the boots after a failure too, the one that finishes still has that failure's blame. It has counted that failure, and no more resets than there were.
 - A power cut between two calls changes neither the counts, the blame nor the mode. A new chip boots with nothing to report.
 - If any one byte of the record is damaged while the machine is down, the next boot says so, is in safe mode, and uses none of the record. So it does after any wider damage, unless that wipes the whole memory or gets a changed word past its checksum.
-- After any boot, nothing is forgiven until the timer has been fed for a healthy stretch. After a boot in safe mode, a failure within two stretches brings it back. If no task has a deadline, one stretch ends safe mode, or else clears the recent failures, and two stretches and one window of feeding always clear them.
-- Nothing is forgiven while a task that the boot lets run has never checked in, however long its deadline.
-- `begin`, `check_in` and `poll` never loop forever, and allocate nothing.
+- After any boot, nothing is forgiven until the timer has been fed for a healthy stretch. After a boot in safe mode, a failure within two stretches brings it back. If no task has a deadline or is resumed, one stretch ends safe mode, or else clears the recent failures, and two stretches and one window of feeding always clear them.
+- Nothing is forgiven while a task that the boot lets run has never checked in, however long its deadline, except while a pause rests it.
+- `begin`, `check_in`, `pause`, `resume` and `poll` never loop forever, and allocate nothing.
 
 In the simulated incubator, for any pattern of stalls and freezes:
 - The eggs never get above 37.8 °C.
@@ -209,13 +211,14 @@ Where the proofs stop:
 
 ## What's only tested
 - Which deadlines are refused, when a task is late, how soon that brings a reset, whom the boot then names, and when a stretch that waits for a check-in ends. There are examples, and two plain models with clocks of their own (tests/).
+- How long a task with a deadline has once it's resumed, or if it's paused at work, and that a paused one doesn't hold up forgiving. Both models have pauses, and tests/pauses.tests has examples.
 - Wider damage fails a checksum: every flip of up to four bits in a word or a mark, stuck, inverted or swapped words, and random noise. Noise has one chance in 2^32 of passing a word's CRC-32C.
 - The checksum is the standard CRC-32C.
 - The supervisor makes the same writes as a plain version that shares none of its functions, and the incubator has the same state as a plain one after every tick (tests/tuned.tests). The supervisor also agrees with a model that has no record at all (tests/model.tests).
-- Constant time. A check-in is a few bit operations and one store, however many tasks there are. Only the whole hatch is timed.
+- Constant time. A check-in is a few bit operations and one store, however many tasks there are. `pause` and `resume` work out at most two checksums. Only the whole hatch is timed.
 - The incubator warms up from cold, turns its eggs hourly and shows their temperature. It stays warm enough through the repeated resets of a broken turner, over a whole hatch.
 
 ## What's checked at run time
-- `begin` and `check_in` panic on a task that wasn't yet registered at the boot, since nothing would watch it.
+- `begin`, `check_in`, `pause` and `resume` panic on a task that wasn't yet registered at the boot, since nothing would watch it.
 - A `Window` opens no later than it closes, and a `Policy`'s limit is from 1 to 15.
 - The incubator panics if its own three jobs can't be registered or booted, or if its 64-bit counts of ticks and turns overflow.

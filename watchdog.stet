@@ -83,7 +83,7 @@ NoEssentialTask is Shown {
 
 // Call this once each time that the machine starts. It reads the record, and if the watchdog reset
 // the machine, it counts the failure and settles the blame. Register every task first, since
-// `begin` and `check_in` panic on one that came later.
+// the other calls panic on one that came later.
 pub fn Supervisor.boot(take roster: Roster, policy: Policy = Policy {}) -> Supervisor
     fails NoEssentialTask uses Board {
   claim fails == (old roster).essential.is_empty()
