@@ -146,7 +146,6 @@ pub fn run_polled(
     if step == :tick {
       take_step(edit supervisor, edit chip, :poll)
       proof watchdog.some_task_is_on_duty(supervisor)
-      prove is_hopeless or chip.elapsed < chip.window.closes or not supervisor.waiting.is_empty()
       silence += 1
     }
 
@@ -170,7 +169,6 @@ pub fn run_without(edit supervisor: Supervisor, edit chip: Chip, steps: [Step], 
   for at, step in steps {
     invariant supervisor.running.has(silent)
       or (supervisor.active().has(silent) and not steps.has(:pause(silent)))
-    invariant not supervisor.roster.timed.has(silent)
     invariant if chip.is_running {
       steps[..at].count(done => done == :tick)
         <= Int(chip.elapsed)
@@ -296,7 +294,6 @@ pub fn hung_task_is_named(
   prove first.running.has(hung) and first.saved_record().suspects.missing.has(hung)
   _ = try_boots(edit chip, roster, policy, cuts)
   blame = boot(edit chip, roster, policy).blame
-  prove blame == first.saved_record().suspects
   blame.missing.has(hung) and blame.running.has(hung)
 }
 

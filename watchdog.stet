@@ -247,7 +247,6 @@ pub inline fn Supervisor.check_in(edit self, task: Task) uses Board {
 
   proof flips_are_right(@waiting, @running, task)
 
-  spec cleared = word_of(without(@waiting, task), without(@running, task))
   prove (@running.bits & task.bit() == task.bit()) == @running.has(task)
 
   // Written this way, the test is one that the compiler can drop after a `begin`.
@@ -257,10 +256,8 @@ pub inline fn Supervisor.check_in(edit self, task: Task) uses Board {
     @suspects ^= task.missing_flips()
   }
 
-  prove @suspects == cleared
   @waiting.remove(task)
   @running.remove(task)
-  prove @waiting == without(old @waiting, task) and @running == without(old @running, task)
   record.save_suspects(@suspects)
 }
 

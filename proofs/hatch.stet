@@ -9,6 +9,7 @@ pub fn short_path_changes_nothing(faults: [Fault?]) -> Bool {
 
   var usual = Incubator(), full = Incubator()
   for fault in faults {
+    // Each tick leaves the two alike, which is all that the next one needs.
     invariant usual.is_like(full)
 
     if not incubator.tick_both(edit usual, edit full, fault) { return false }

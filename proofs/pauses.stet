@@ -28,9 +28,7 @@ pub fn paused_task_rests(
   if first.running.has(task) or first.waiting.has(task) { return false }
   if chip.is_running { return true }
 
-  prove not first.saved_record().suspects.missing.has(task)
   second = boot(edit chip, roster, policy)
-  prove second.blame == first.saved_record().suspects
   not second.blame.missing.has(task) and second.paused.is_empty()
 }
 

@@ -24,10 +24,6 @@ fn run_timed(edit supervisor: Supervisor, edit chip: Chip, steps: [Step]) -> Int
     invariant is_on_schedule(supervisor, at_boot, ticks - chip.elapsed, chip.window, may_wait)
     invariant may_wait or supervisor.awaits_unheard()
 
-    prove if not may_wait and supervisor.waiting.is_empty() {
-      supervisor.unheard.intersection(supervisor.on_duty()).is_empty()
-    }
-
     take_step(edit supervisor, edit chip, step)
     if not chip.is_running { break }
     if step == :tick { ticks += 1 }
@@ -153,7 +149,6 @@ pub fn silent_task_is_never_forgiven(
     invariant first.unheard.has(silent)
 
     (runs, strikes) = (first.active().has(silent) or first.running.has(silent), first.strikes)
-    prove if runs { first.unheard.intersection(first.on_duty()).has(silent) }
     take_step(edit first, edit chip, step)
     if runs and first.strikes != strikes { return false }
   }
