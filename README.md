@@ -172,7 +172,7 @@ A check-in works out no checksum. A CRC is linear, so it flips the task's own bi
 
 ## What's proved
 For any board:
-- The supervisor feeds only when the timer's last reading was inside the window, and every task with no deadline has checked in since the last feed, or has rested for some of that time.
+- The supervisor feeds only when the timer's last reading was inside the window, and every task with no deadline has checked in since the last feed, or was paused or resting for some of that time.
 - It never feeds when that reading is past the time at which a task with a deadline is due, unless that task is resting. Working out that time from the task's limits and pauses is only tested.
 - `begin` never lets a paused task run. Otherwise it lets only essential tasks run in safe mode, and every task in normal mode.
 - An essential task is never paused, and an optional one is never refused a pause. A refusal changes nothing, and nor does pausing a paused task or resuming one that isn't. Neither call pauses or resumes any other task, or excuses its check-in. A boot starts with nothing paused.
