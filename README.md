@@ -171,28 +171,33 @@ That runs three-week hatches with a hang each day and one long fault. Sixteen ta
 A check-in works out no checksum. A CRC is linear, so it flips the task's own bits in the word that was last stored, and stores that. The incubator takes a short path on ticks when its jobs would change nothing but the display.
 
 ## What's proved
+**Deadlines are mostly only tested.** No proof says that `register_with_deadline` gives a task the role and limits that you asked for, or that the supervisor works out the right time for it to be due, with or without pauses. So it isn't proved that a late task brings a reset, or that one in time never does.
+
 For any board:
-- The supervisor feeds only when the timer's last reading was inside the window, and every task with no deadline has checked in since the last feed, or was paused or resting for some of that time.
-- It never feeds when that reading is past the time at which a task with a deadline is due, unless that task is resting. Working out that time from the task's limits and pauses is only tested.
+- The supervisor feeds only when the timer's last reading was inside the window.
+- It never feeds once that reading is past the due time that it has worked out for a task with a deadline, unless the task is resting.
+- It feeds only when every task with no deadline has checked in since the last feed, or was paused or resting for some of that time.
 - `begin` never lets a paused task run. Otherwise it lets only essential tasks run in safe mode, and every task in normal mode.
-- An essential task is never paused, and an optional one is never refused a pause. A refusal changes nothing, and nor does pausing a paused task or resuming one that isn't. Neither call pauses or resumes any other task, or excuses its check-in. A boot starts with nothing paused.
+- An essential task is never paused, and an optional one is never refused a pause. A boot starts with nothing paused.
+- A refused pause changes nothing, and nor does pausing a paused task or resuming one that isn't. Neither call pauses or resumes any other task, or excuses another's missing check-in.
 - A task counts as at work only from its own `begin` until its own `check_in`.
 - Each task that `register` adds is new, and keeps the name and role that it was given. `names_of` gives exactly a set's names.
 - A record reads back as it was stored, and one with a single damaged byte is never accepted.
-- The word of suspects that the supervisor keeps up to date by flipping bits is always the one that working out its checksum would give.
+- A check-in's shortcut (see Speed) always gives the same checksum as working it out in full.
 - The supervisor's own code never panics, if it's given only tasks that were registered before the boot.
 
 On the simulated chip, for any window and any order of calls, with pauses and resumes among them (proved.stet and proofs/):
-- If it's polled on every tick, tasks with no deadlines that keep to time never cause a reset, after a slow boot or at the end of safe mode too. For tasks with deadlines, that's only tested.
+- If it's polled on every tick, tasks with no deadlines that keep to time never cause a reset, after a slow boot or at the end of safe mode too.
 - If a task with no deadline that should be running stops checking in and isn't paused, the machine resets within `2 * closes + 1` ticks. If it's at work, pausing and resuming don't put that off.
 - A task that's paused while it isn't at work starts none until it's resumed, in either mode. Meanwhile no feed waits for it, and the boot after a reset doesn't name it, unless the record is damaged.
-- A task that begins and never checks in is named at the boot after that reset. That boot adds exactly one failure (unless the counter is full), and is in safe mode if the recent failures have reached the limit. Booting a second time changes none of this. This assumes that the record isn't damaged meanwhile.
+- After a watchdog reset that leaves the record undamaged, the boot names any task that had begun and not checked in. It adds exactly one failure (unless the counter is full), and is in safe mode if the recent failures have reached the limit. Booting a second time changes none of this.
 - Whatever is in the memory, and however many boots have their power cut at whichever writes, the next boot reports the blame and the counts that the first would have. It reports any damage too, unless an earlier boot had made all of its writes.
 - If the watchdog stops some of the boots after a failure too, the one that finishes still has that failure's blame. It has counted that failure, and no more resets than there were.
 - A power cut between two calls changes neither the counts, the blame nor the mode. A new chip boots with nothing to report.
 - If any one byte of the record is damaged while the machine is down, the next boot says so, is in safe mode, and uses none of the record. So it does after any wider damage, unless that wipes the whole memory or gets a changed word past its checksum.
-- After any boot, nothing is forgiven until the timer has been fed for a healthy stretch. After a boot in safe mode, a failure within two stretches brings it back. If no task has a deadline or is resumed, one stretch ends safe mode, or else clears the recent failures, and two stretches and one window of feeding always clear them.
-- Nothing is forgiven while a task that the boot lets run has never checked in, however long its deadline, except while a pause rests it.
+- After any boot, nothing is forgiven until the timer has been fed for a healthy stretch. After a boot in safe mode, a failure within two stretches brings it back.
+- If no task has a deadline or is resumed, one healthy stretch ends safe mode, or in normal mode clears the recent failures. Two stretches and one window clear them from either mode.
+- Nothing is forgiven while a task that runs has yet to check in since the boot, however long its deadline. For an optional task after a boot in safe mode, that's only tested, and so is needing a new check-in in each later stretch.
 - `begin`, `check_in`, `pause`, `resume` and `poll` never loop forever, and allocate nothing.
 
 In the simulated incubator, for any pattern of stalls and freezes:
@@ -210,7 +215,7 @@ Where the proofs stop:
 - The heat model is taken as given.
 
 ## What's only tested
-- Which deadlines are refused, when a task is late, how soon that brings a reset, whom the boot then names, and when a stretch that waits for a check-in ends. There are examples, and two plain models with clocks of their own (tests/).
+- Which deadlines are refused, that a task with one keeps its name, role and limits, when it's late, how soon that brings a reset, whom the boot then names, and when a stretch that waits for a check-in ends. There are examples, and two plain models with clocks of their own (tests/).
 - How long a task with a deadline has once it's resumed, or if it's paused at work, and that a paused one doesn't hold up forgiving. Both models have pauses, and tests/pauses.tests has examples.
 - Wider damage fails a checksum: every flip of up to four bits in a word or a mark, stuck, inverted or swapped words, and random noise. Noise has one chance in 2^32 of passing a word's CRC-32C.
 - The checksum is the standard CRC-32C.
