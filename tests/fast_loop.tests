@@ -1,0 +1,124 @@
+// Firmware whose main loop is faster than a tick, on a board that keeps time in microseconds. Times
+// here are true time since the start, in microseconds.
+
+import ./rig { Act, busy, idle, only_at }
+import ../board { Board, Window }
+import ../chip { Chip }
+import ../fine_chip { FineChip, Micros, micros_per_tick }
+import ../roster { Roster, Task }
+import ../watchdog { Policy, Supervisor }
+
+const ms = 1000
+const tick = micros_per_tick
+const day = 1_728_000 * tick
+
+const open_window = Window { opens: 0, closes: 60 }
+
+// It has one task that the test drives, and perhaps a thermostat that checks in on every pass.
+type Firmware {
+  board: FineChip,
+  supervisor: Supervisor,
+  thermostat: Task?,
+  task: Task,
+  now: Int = 0,
+}
+
+fn Firmware.with_turner(window: Window) -> Firmware {
+  var roster = Roster(), board = FineChip { chip: Chip(window) }
+  thermostat = roster.register("thermostat", :essential)
+  task = roster.register_with_deadline("turner", :optional, 78_000, work_limit: 600)
+  supervisor = with Board = edit board { Supervisor.boot(roster) }
+  Firmware { board, supervisor, thermostat, task }
+}
+
+// The thermostat is the only task, and the test drives it.
+fn Firmware.alone(window: Window, deadline: Int? = none, work_limit: Int? = none) -> Firmware {
+  var roster = Roster(), board = FineChip { chip: Chip(window) }
+  task = if deadline is some(ticks) {
+    roster.register_with_deadline("thermostat", :essential, ticks, work_limit)
+  } else {
+    roster.register("thermostat", :essential)
+  }
+
+  supervisor = with Board = edit board { Supervisor.boot(roster) }
+  Firmware { board, supervisor, thermostat: none, task }
+}
+
+fn Firmware.boot_in_safe_mode(edit self, policy: Policy = Policy {}) {
+  @board.chip.damage(0, 1)
+  @supervisor = with Board = edit @board { Supervisor.boot(@supervisor.roster, policy) }
+  expect @supervisor.mode() == :safe
+}
+
+// One pass of the main loop, and then the wait for the next.
+fn Firmware.pass(edit self, act: Act, wait: Micros) {
+  with Board = edit @board {
+    if @thermostat is some(task) and @supervisor.begin(task) { @supervisor.check_in(task) }
+    if act is :begin | :both { expect @supervisor.begin(@task) }
+    if act is :check_in | :both { @supervisor.check_in(@task) }
+    @supervisor.poll()
+  }
+
+  @board.pass(wait)
+  @now += wait
+}
+
+// The time of the reset, if there has been one. It came on a whole tick of the timer.
+fn Firmware.reset_at(self) -> Int? {
+  if @board.chip.is_running { none } else { @now - @board.part }
+}
+
+// Returns the time of the reset, which has to come within a tenth of a day.
+fn Firmware.run_out(edit self, wait: Micros, task: fn(Int) -> Act) -> Int {
+  while @board.chip.is_running and @now < day / 10 { @pass(task(@now), wait) }
+  expect not @board.chip.is_running
+  @reset_at() else panic("the machine has reset")
+}
+
+fn jams(now: Int) -> Act { only_at(now, 0, :begin) }
+
+// Returns the time of the poll that ends safe mode.
+fn safe_mode_ends(wait: Micros) -> Int {
+  var firmware = Firmware.alone(open_window)
+  firmware.boot_in_safe_mode()
+  while firmware.supervisor.mode() == :safe and firmware.now < day / 10 {
+    firmware.pass(:both, wait)
+  }
+
+  expect firmware.supervisor.mode() == :normal
+  firmware.now - wait
+}
+
+test "case 1: a stalled thermostat brings a reset, though the loop is faster than a tick" {
+  var firmware = Firmware.alone(open_window, 100, work_limit: 20)
+  expect 20 * tick < firmware.run_out(each(10, 30, 49) * ms, jams) <= 101 * tick
+}
+
+test "case 2: so does a jammed turner" {
+  var firmware = Firmware.with_turner(open_window)
+  expect 600 * tick < firmware.run_out(each(10, 30, 49) * ms, jams) <= 1261 * tick
+}
+
+test "case 2: so does a dead turner" {
+  var firmware = Firmware.with_turner(open_window)
+  expect 78_000 * tick < firmware.run_out(each(10, 30, 49) * ms, idle) <= 156_061 * tick
+}
+
+// test/fast_day.stet has the rest of this case.
+test "case 3: safe mode ends, though the loop is faster than a tick" {
+  expect 72_000 * tick <= safe_mode_ends(each(10, 30, 49) * ms) <= 144_000 * tick
+}
+
+test "case 4: a loop of exactly one tick loses no time" {
+  var stalled = Firmware.alone(open_window, 100, work_limit: 20)
+  var jammed = Firmware.with_turner(open_window), dead = Firmware.with_turner(open_window)
+  expect stalled.run_out(tick, jams) == 81 * tick
+  expect jammed.run_out(tick, jams) == 661 * tick
+  expect dead.run_out(tick, idle) == 78_061 * tick
+  expect safe_mode_ends(tick) == 72_000 * tick
+}
+
+test "case 4: a window that opens later is fed as soon as it opens" {
+  var firmware = Firmware.with_turner(Window { opens: 20, closes: 60 })
+  expect firmware.run_out(49 * ms, idle) / tick == 80_323
+}
