@@ -15,8 +15,12 @@ pub data FineChip { chip: Chip, part: Micros = 0 } where part < micros_per_tick
 
 pub fn FineChip.pass(edit self, micros: Micros) {
   total = @part + micros
-  if total >= micros_per_tick { @chip.tick() }
-  @part = total % micros_per_tick
+  if total < micros_per_tick {
+    @part = total
+  } else {
+    @part = total - micros_per_tick
+    @chip.tick()
+  }
 }
 
 pub FineChip is Board {

@@ -1,10 +1,11 @@
 // Laws about whole runs of the real supervisor on the simulated chip. This file is only here for
 // its proofs, and the package's users can't import it.
 
-part proofs/cuts, proofs/hatch, proofs/pauses, proofs/poll, proofs/safe_mode
+part proofs/cuts, proofs/hatch, proofs/late, proofs/pauses, proofs/poll, proofs/safe_mode
 
 import ./board { Address, Board, ResetCause, Ticks, Window, retained_words }
 import ./chip { Chip }
+import ./fine_chip { FineChip, Micros, micros_per_tick }
 import ./heat
 import ./incubator { Fault, Incubator }
 import ./record { Blame }

@@ -122,3 +122,61 @@ test "case 4: a window that opens later is fed as soon as it opens" {
   var firmware = Firmware.with_turner(Window { opens: 20, closes: 60 })
   expect firmware.run_out(49 * ms, idle) / tick == 80_323
 }
+
+type Few = Int where 0 <= it <= 6
+type Span = Int where 1 <= it <= 20
+type Millis = Int where 0 <= it <= 50
+
+data AnyWindow { opens: Few, closes: Span } where opens <= closes
+
+fn AnyWindow.window(self) -> Window { Window { opens: u32(@opens), closes: u32(@closes) } }
+
+// The fewest ticks that a feed may count, for each part of one that it loses.
+fn AnyWindow.shortest_round(self) -> Int { max(@opens, 1) }
+
+// A main loop whose passes take these times in turn. Some may take none at all.
+data Pace { waits: [Millis; 3] } where waits.sum() > 0
+
+fn Pace.wait(self, pass: Int) -> Micros { @waits[pass % 3] * ms }
+
+test "on any window and at any pace, a silent task is never late early, and brings a reset in time" (
+  any: AnyWindow,
+  pace: Pace,
+  limit: Span,
+  healthy_passes: u8,
+  is_jammed: Bool,
+) {
+  var firmware = Firmware.alone(any.window(), if is_jammed { 1000 } else { limit }, limit)
+  for pass in 0..Int(healthy_passes) { firmware.pass(:both, pace.wait(pass)) }
+
+  in_time = firmware.now + limit * tick
+  latest = in_time + (limit / any.shortest_round() + any.closes + 2) * tick
+  var pass = 0
+  while firmware.board.chip.is_running and firmware.now < latest {
+    now = firmware.now
+    firmware.pass(only_at(pass, 0, if is_jammed { :begin } else { :both }), pace.wait(pass))
+    expect now > in_time or firmware.supervisor.waiting.is_empty()
+    pass += 1
+  }
+
+  expect firmware.reset_at() is some(reset) and in_time < reset <= latest
+}
+
+test "on any window and at any pace, a healthy machine leaves safe mode, and never too soon" (
+  any: AnyWindow,
+  pace: Pace,
+  stretch: Span,
+  deadline: Span?,
+) {
+  var firmware = Firmware.alone(any.window(), deadline), pass = 0
+  firmware.boot_in_safe_mode(Policy { healthy_stretch: u32(stretch) })
+  rounds = stretch.ceil_div(any.shortest_round())
+  while firmware.supervisor.mode() == :safe {
+    now = firmware.now
+    expect now < rounds * (any.shortest_round() + 1) * tick
+    firmware.pass(:both, pace.wait(pass))
+    expect firmware.board.chip.is_running
+    expect now >= stretch * tick or firmware.supervisor.mode() == :safe
+    pass += 1
+  }
+}
