@@ -10,9 +10,11 @@
 1. The timer is never fed outside its window.
 2. The timer is never fed while the check-in of any task that runs is missing. A task with a deadline
    is missing only while it's late. A task *runs* unless safe mode or a pause rests it.
-3. Tasks that keep to time, or to their deadlines and work limits, never cause a reset.
+3. Tasks that keep to time, or to their deadlines and work limits, never cause a reset. (A window
+   that closes at 0 is never fed, so it resets the machine whatever they do.)
 4. After a task hangs or stays late, the machine resets, and the next boot names that task among
-   those missing and counts the failure exactly once.
+   those missing and counts the failure exactly once. That holds on any window, however often the
+   supervisor is polled.
 5. A damaged record is never trusted, even if the power is cut while a boot replaces it.
 6. Repeated failures bring the incubator up in safe mode, where it only holds its temperature.
 7. No hang cooks the eggs.
@@ -20,6 +22,8 @@
    safe mode, however long its deadline.
 9. An essential task is never paused.
 10. A paused task starts no work, and is never late for starting none.
+11. Deadlines, work limits and the healthy hour never run fast, and take at most twice as long. So a
+    healthy machine leaves safe mode, however fast its main loop is.
 
 ## Other rules
 - A deadline is from 1 to 4,294,967,295 ticks, and a work limit is from 1 up to the deadline.

@@ -40,7 +40,7 @@ fn main() {
 | `Supervisor.boot(roster, policy)` | Reads the record. Call it once at each start, and then read `cause`, `blame`, `failures`, `found_damage` and `mode()`. The policy is optional. |
 | `begin(task)` | Marks the task as at work, or returns false if safe mode or a pause rests it. |
 | `check_in(task)` | Says that the task has finished a piece of work. |
-| `poll()` | Feeds the timer if it may. Call it on every tick, after the tasks. |
+| `poll()` | Feeds the timer if it may. Call it at least once in every tick, after the tasks. |
 | `pause(task)` | Rests an optional task, and says whether it's now paused (see below). The set `paused` has the tasks that are. |
 | `resume(task)` | Ends the pause. |
 
@@ -93,11 +93,26 @@ fn main() {
 
 Such a task holds up the feed only while it's *late*: when more ticks than its deadline have passed since its last check-in (or since the machine started, or it was resumed), or more than its work limit since it began. Beginning again doesn't restart that count.
 
-**A task that stays late brings a reset at most `closes + 1` ticks after its last tick in time.** That's 61 ticks here, or just over 3 s. The reset may come as soon as the task is late, if the last feed was nearly a window before. If it checks in first, no failure is counted.
+**A task that stays late brings a reset at most `closes + 1` ticks after its last tick in time.** That's 61 ticks here, or just over 3 s. Those are the timer's ticks, which may run slow (see below). The reset may come as soon as the task is late, if the last feed was nearly a window before. If it checks in first, no failure is counted.
 
 The next boot names it if it was at work, or if it was late at the last poll and hadn't checked in since. A damaged record names every task. A resting task is never late, and its deadline counts from the poll that ends safe mode.
 
-A hang can go unnoticed for a whole deadline, so keep it short for a task that controls the heater. The watchdog's timer is the only clock. So on real hardware, a tick that falls between a poll's reading and its feed isn't counted, and nor is the time before a feed by other code.
+A hang can go unnoticed for a whole deadline, so keep it short for a task that controls the heater.
+
+### How slow the clock can be
+The watchdog's timer is the only clock, and it can't show part of a tick. If a feed starts it afresh, up to a tick is lost each time. The supervisor only feeds once the timer reads at least 1, so a window that opens at 0 is fed as one that opens at 1, and one that closes at 0 is never fed. **On such a board, deadlines, work limits and the healthy hour run slow by up to one part in `opens`.** They never run fast.
+
+| The window opens at | Slow by up to | A deadline of 78,000 lasts at worst about | The healthy hour lasts at worst about |
+|-|-|-|-|
+| 0 or 1 | 100% | 156,000 ticks | 2 hours |
+| 2 | 50% | 117,000 ticks | 90 minutes |
+| 20 | 5% | 81,900 ticks | 63 minutes |
+
+So a task that stays silent brings a reset within `limit + limit / max(opens, 1) + closes + 2` ticks of true time, where the limit is its deadline or its work limit.
+
+**To lose no time, have the board's ticks run on through a feed.** One that keeps microseconds can move its time of the last feed on by whole ticks, as in `@fed_at += (@us - @fed_at) / 50_000 * 50_000`, and not set it to `@us`. If its watchdog does start afresh, the reading may then be up to a tick ahead of it, so report a window that opens one tick later. A main loop that polls exactly once a tick, in step with the timer, loses nothing either.
+
+On any board, a tick that falls between a poll's reading and its feed isn't counted, and nor is the time before a feed by other code. Those come on top of the figures above.
 
 ## Pausing
 Eggs aren't turned after day 18, and a turner that just stopped would be taken for dead. So this firmware pauses it for the last three days.
@@ -171,7 +186,7 @@ That runs three-week hatches with a hang each day and one long fault. Sixteen ta
 A check-in works out no checksum. A CRC is linear, so it flips the task's own bits in the word that was last stored, and stores that. The incubator takes a short path on ticks when its jobs would change nothing but the display.
 
 ## What's proved
-**Deadlines are mostly only tested.** No proof says that `register_with_deadline` gives a task the role and limits that you asked for, or that the supervisor works out the right time for it to be due, with or without pauses. So it isn't proved that a late task brings a reset, or that one in time never does.
+**Deadlines are only partly proved.** No proof says that `register_with_deadline` gives a task the role and limits that you asked for, or that a task with a deadline never causes a reset while it's in time.
 
 For any board:
 - The supervisor feeds only when the timer's last reading was inside the window.
@@ -186,8 +201,12 @@ For any board:
 - A check-in's shortcut (see Speed) always gives the same checksum as working it out in full.
 - The supervisor's own code never panics, if it's given only tasks that were registered before the boot.
 
+On a simulated board whose timer starts afresh at a feed, for any window, and any calls with any time between them (proofs/late.stet):
+- A task with a deadline that begins some work and never checks in brings a reset within `2 * work limit + closes + 2` ticks of true time, however it's paused, resumed or begun again.
+- One that may run at a boot or at its last check-in, and is then silent and isn't paused, brings a reset within `2 * deadline + closes + 2` ticks.
+
 On the simulated chip, for any window and any order of calls, with pauses and resumes among them (proved.stet and proofs/):
-- If it's polled on every tick, tasks with no deadlines that keep to time never cause a reset, after a slow boot or at the end of safe mode too.
+- If it's polled on every tick and the window closes after 0, tasks with no deadlines that keep to time never cause a reset, after a slow boot or at the end of safe mode too.
 - If a task with no deadline that should be running stops checking in and isn't paused, the machine resets within `2 * closes + 1` ticks. If it's at work, pausing and resuming don't put that off.
 - A task that's paused while it isn't at work starts none until it's resumed, in either mode. Meanwhile no feed waits for it, and the boot after a reset doesn't name it, unless the record is damaged.
 - After a watchdog reset that leaves the record undamaged, the boot names any task that had begun and not checked in. It adds exactly one failure (unless the counter is full), and is in safe mode if the recent failures have reached the limit. Booting a second time changes none of this.
@@ -215,7 +234,8 @@ Where the proofs stop:
 - The heat model is taken as given.
 
 ## What's only tested
-- Which deadlines are refused, that a task with one keeps its name, role and limits, when it's late, how soon that brings a reset, whom the boot then names, and when a stretch that waits for a check-in ends. There are examples, and two plain models with clocks of their own (tests/).
+- Which deadlines are refused, that a task with one keeps its name, role and limits, when it's late, exactly how soon that brings a reset, whom the boot then names, and when a stretch that waits for a check-in ends. There are examples, and two plain models with clocks of their own (tests/).
+- With a main loop that's faster than a tick: that nothing runs fast, that it's slow by no more than one part in `opens`, that safe mode ends, and that ticks which run on through a feed lose no time (tests/fast_loop.tests).
 - How long a task with a deadline has once it's resumed, or if it's paused at work, and that a paused one doesn't hold up forgiving. Both models have pauses, and tests/pauses.tests has examples.
 - Wider damage fails a checksum: every flip of up to four bits in a word or a mark, stuck, inverted or swapped words, and random noise. Noise has one chance in 2^32 of passing a word's CRC-32C.
 - The checksum is the standard CRC-32C.

@@ -6,7 +6,7 @@ pub module
 pub type Ticks = u32
 
 // When the timer may be fed, in ticks since the last feed or since the machine started. Both ends
-// are included.
+// are included. The supervisor never feeds at 0, so a window that closes there is never fed.
 pub data Window { opens: Ticks, closes: Ticks } where opens <= closes
 
 pub fn Window.has(self, elapsed: Ticks) -> Bool { @opens <= elapsed <= @closes }
@@ -21,6 +21,9 @@ pub type Address = Int where 0 <= it < retained_words
 pub port Board {
   // The timer runs from the moment that the machine starts, and firmware can't change its window.
   feed_window() readonly -> Window
+
+  // Whole ticks since the last feed, rounded down. If a feed throws away the part of a tick that
+  // has passed, deadlines run slow: by up to one part in `opens`, or twice as long if that's 0.
   elapsed_ticks() readonly -> Ticks
   feed()
 

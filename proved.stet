@@ -130,7 +130,7 @@ pub fn run_polled(
   spec is_untimed = not (old supervisor.roster.timed).has(watched)
 
   // A window that closes at 0 resets the chip at the first tick, however it's fed.
-  spec is_hopeless = old chip.window.closes == 0 and not (old supervisor.roster.timed).is_empty()
+  spec is_hopeless = old chip.window.closes == 0
 
   claim if not chip.is_running and not is_hopeless { not supervisor.waiting.is_empty() }
   claim if not chip.is_running and is_untimed and supervisor.waiting.has(watched) {
@@ -146,7 +146,6 @@ pub fn run_polled(
     if step == :check_in(watched) or not supervisor.on_duty().has(watched) { silence = 0 }
     if step == :tick {
       take_step(edit supervisor, edit chip, :poll)
-      proof watchdog.some_task_is_on_duty(supervisor)
       silence += 1
     }
 

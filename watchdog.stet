@@ -320,8 +320,8 @@ pub fn Supervisor.resume(edit self, task: Task) uses Board {
   if not @running.has(task) { @deadlines.restart(@roster, task, Board.elapsed_ticks()) }
 }
 
-// Feeds the timer if its window is open and no check-in is missing. Call it on every tick, after
-// that tick's tasks.
+// Feeds the timer if its window is open, it reads at least 1, and no check-in is missing. Call it
+// at least once in every tick, after the tasks.
 pub inline fn Supervisor.poll(edit self) uses Board {
   claim before Board.feed() {
     last Board.feed_window() returned window
@@ -370,6 +370,10 @@ pub inline fn Supervisor.poll(edit self) uses Board {
   }
 
   if not @waiting.is_empty() or not Board.feed_window().has(elapsed) { return }
+
+  // A feed may lose the part of a tick that has passed. If it counted no whole one, a loop that's
+  // faster than a tick could stop time altogether.
+  if elapsed == 0 { return }
 
   Board.feed()
   if has_deadlines { @deadlines.feed(@roster, @watched(), elapsed) }
@@ -458,13 +462,6 @@ internal spec fn Supervisor.saved_record(self) -> Record {
 
 fn word_of(waiting: TaskSet, running: TaskSet) -> u64 {
   record.seal_suspects(Blame { missing: waiting.union(running), running })
-}
-
-// An essential task never rests, so with no deadlines, each round has a check-in to wait for.
-internal proof fn some_task_is_on_duty(supervisor: Supervisor) {
-  claim if supervisor.roster.timed.is_empty() {
-    not untimed(supervisor.on_duty(), supervisor.roster).is_empty()
-  }
 }
 
 internal proof fn resting_task_is_not_awaited(supervisor: Supervisor, task: Task) {

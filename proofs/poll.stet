@@ -63,7 +63,7 @@ spec fn is_polled(before: Supervisor, chip_before: Chip, after: Supervisor, chip
     and after.waiting == after.on_duty().difference(after.roster.timed)
     and has_counted(before, after, chip_before.elapsed)
   has_waited = chip.elapsed == chip_before.elapsed
-    and (chip.elapsed < chip.window.opens or not after.waiting.is_empty())
+    and (chip.elapsed < max(chip.window.opens, 1) or not after.waiting.is_empty())
     and after.waiting.difference(after.roster.timed)
       == before.waiting.difference(after.roster.timed)
     and after.strikes == before.strikes

@@ -180,3 +180,27 @@ test "on any window and at any pace, a healthy machine leaves safe mode, and nev
     pass += 1
   }
 }
+
+test "a window that closes at 0 is never fed, so the first tick resets the machine" {
+  var firmware = Firmware.alone(Window { opens: 0, closes: 0 }, each(none, 100))
+  expect firmware.run_out(each(10, 49, 50) * ms, busy) == tick
+}
+
+// The chip inside is such a board, since its own feed leaves the part of a tick alone.
+test "a board whose ticks run on through a feed loses no time" {
+  wait = each(10, 30, 49, 50) * ms
+  var firmware = Firmware.with_turner(open_window), passes = 0
+  edit board = firmware.board
+  with Board = edit board.chip { expect firmware.supervisor.begin(firmware.task) }
+  while board.chip.is_running {
+    with Board = edit board.chip {
+      if firmware.thermostat is some(task) { firmware.supervisor.check_in(task) }
+      firmware.supervisor.poll()
+    }
+
+    board.pass(wait)
+    passes += 1
+  }
+
+  expect passes * wait - board.part == 661 * tick
+}

@@ -187,7 +187,8 @@ pub fn PlainSupervisor.poll(edit self) {
   if @waiting != before { @save_suspects() }
   elapsed = Board.elapsed_ticks()
   allowed = Board.feed_window()
-  if @waiting.bits != 0 or elapsed < allowed.opens or elapsed > allowed.closes { return }
+  opens = if allowed.opens == 0 { 1 } else { allowed.opens }
+  if @waiting.bits != 0 or elapsed < opens or elapsed > allowed.closes { return }
 
   Board.feed()
   @last_feed += elapsed

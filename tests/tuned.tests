@@ -210,6 +210,7 @@ test "any two tasks may overlap, across a feed too" {
   first = tasks[each(0..16)]
   other = tasks[each(0..16)]
   for task in tasks { twins.work(task) }
+  twins.tick()
   calls: List<Call> = [:begin(first), :begin(other), :poll, :check_in(first), :begin(first)]
   for call in calls + [:check_in(other), :check_in(first)] { twins.call(call) }
 }
