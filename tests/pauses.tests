@@ -115,6 +115,47 @@ test "a task that's paused at work rests once it has checked in" {
   expect rig.chip.is_running and rig.last_feed == 10_000
 }
 
+// Asks to begin on each of these ticks, and checks in on the last if it was allowed to.
+fn asks_throughout(now: Int, first: Int, last: Int) -> Act {
+  if first <= now < last { :begin } else { only_at(now, last, :both) }
+}
+
+test "a turner that's paused in the middle of a turn may finish it, and is then refused" {
+  var rig = Rig(78_000, work_limit: 600)
+  rig.pause_at(72_100, now => asks_throughout(now, 72_000, 72_400))
+  for tick in 72_100..=72_400 {
+    expect rig.begin()
+    rig.run(tick, busy, now => only_at(now, 72_400, :check_in))
+  }
+
+  expect not rig.begin() and rig.paused() == ["turner"]
+  rig.run(1_728_000, busy, idle)
+  expect rig.chip.is_running
+}
+
+test "beginning again while paused gives a jammed turner no more time, and nor does resuming" {
+  var rig = Rig(78_000, work_limit: 600)
+  rig.pause_at(72_100, now => asks_throughout(now, 72_000, 1_000_000))
+  if each(false, true) { rig.resume_at(72_500, _ => :begin) }
+  expect rig.run_out(busy, _ => :begin) == (72_600, 72_661)
+  expect rig.missing() == ["turner"] and rig.running() == ["turner"]
+}
+
+test "a task with no deadline may finish its work too, and the feed waits for it" {
+  var rig = Rig(none), feeds = List<Int>()
+  rig.pause_at(110, now => if now < 100 { :both } else { :begin })
+  feeds.push(rig.last_feed)
+  for tick in 110..=150 {
+    expect rig.begin() == (tick <= 130)
+    rig.run(tick, busy, now => asks_throughout(now, 100, 130))
+    feeds.push_unique(rig.last_feed)
+  }
+
+  expect feeds == [100, 130, 150]
+  rig.run(1000, busy, idle)
+  expect rig.chip.is_running
+}
+
 test "a task that always hangs brings safe mode, though it's paused before its limit is up" {
   var rig = Rig(100_000)
   for _ in 0..3 {
