@@ -191,6 +191,9 @@ pub inline fn Supervisor.begin(edit self, task: Task) -> Bool uses Board {
   // Nothing but safe mode or a pause keeps a task from its work.
   claim result or @mode() == :safe or @paused.has(task)
 
+  // A task that's turned away owes no check-in, so it can stop without causing a reset.
+  claim result or not (@running.has(task) or @waiting.has(task))
+
   prove if @routine.has(task) { @allowed.has(task) and not @roster.timed.has(task) }
   if not @routine.has(task) {
     hint.cold_path()

@@ -292,3 +292,43 @@ test "a pause may last many times 2^32 ticks, and the longest deadline is exact 
 
   expect board.feeds == 11 - overrun
 }
+
+type Span = Int where 1 <= it <= 30
+type Watch = each_round | by_deadline | by_work_limit
+type Switch = pause | resume
+
+// The task idles for a while after each check-in. Then it asks to begin on every tick, and its work
+// only gets on when it's allowed to. It has no time to spare.
+test "a task that keeps to time and does as it's told never causes a reset, however it's paused" (
+  watch: Watch,
+  gap: Span,
+  work: Span,
+  spells: [(u8, Switch)],
+) {
+  var rig = match watch {
+    :each_round => Rig(none)
+    :by_deadline => Rig(gap + work)
+    :by_work_limit => Rig(gap + work, work_limit: work)
+  }
+
+  var next_start = gap, done = 0
+  for (ticks, switch) in spells {
+    is_paused = switch == :pause
+    if is_paused { rig.pause_at(rig.now, idle) } else { rig.resume_at(rig.now, idle) }
+    for _ in 0..Int(ticks) {
+      if rig.now >= next_start and rig.begin() {
+        expect done > 0 or not is_paused
+        if done == work {
+          rig.act(rig.task, :check_in)
+          next_start = rig.now + gap
+        }
+
+        done = (done + 1) % (work + 1)
+      }
+
+      rig.run(rig.now, busy, idle)
+      expect rig.chip.is_running
+      expect watch == :each_round or not rig.supervisor.waiting.has(rig.task)
+    }
+  }
+}
