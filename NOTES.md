@@ -1,17 +1,15 @@
 # Notes
 
 ## Open questions
-- What if a task is paused in the middle of its work? The ticket says that a paused task needn't
-  check in, but then a motor that jammed just before the pause would never bring a reset, against
-  rules 4 and 8. So the pause succeeds, and that piece of work is watched until its check-in (see
-  below). The alternative is to refuse the pause until the task has checked in.
+None.
 
 ## Rules that must always hold
 1. The timer is never fed outside its window.
 2. The timer is never fed while the check-in of any task that runs is missing. A task with a deadline
    is missing only while it's late. A task *runs* unless safe mode or a pause rests it.
-3. Tasks that keep to time, or to their deadlines and work limits, never cause a reset. (A window
-   that closes at 0 is never fed, so it resets the machine whatever they do.)
+3. Tasks that keep to time, or to their deadlines and work limits, never cause a reset, even if
+   they're paused in the middle of their work. (A window that closes at 0 is never fed, so it resets
+   the machine whatever they do.)
 4. After a task hangs or stays late, the machine resets, and the next boot names that task among
    those missing and counts the failure exactly once. That holds on any window, however often the
    supervisor is polled.
@@ -21,7 +19,7 @@
 8. No failure is forgiven until every task that runs has checked in, so a task that never does brings
    safe mode, however long its deadline.
 9. An essential task is never paused.
-10. A paused task starts no work, and is never late for starting none.
+10. A paused task starts no new work, and is never late for starting none.
 11. Deadlines, work limits and the healthy hour never run fast, and take at most twice as long. So a
     healthy machine leaves safe mode, however fast its main loop is.
 
@@ -32,9 +30,10 @@
   machine started, or since it was resumed. It's also late when it has been at work for more ticks than
   its work limit, counted from the first `begin` since it checked in. A check-in ends its lateness.
 - Pausing a task that isn't at work rests it at once, even if it was late or awaited, and it isn't named.
-- A task that's paused while at work runs until it checks in, and rests from then on. If it has a
-  deadline, that work has to end within its work limit, or with none, within a deadline of its `begin`.
-  If it has no deadline, it's awaited in each round as before. Resuming it gives that work no more time.
+- A task that's paused while at work runs, and may begin again, until it checks in. It rests from then
+  on. If it has a deadline, that work has to end within its work limit, or with none, within a deadline
+  of its first `begin`. If it has no deadline, it's awaited in each round as before. Neither beginning
+  again nor resuming gives that work more time.
 - A task with no deadline that's resumed from a rest isn't awaited until after the next feed.
 - Pausing a paused task changes nothing, and nor does resuming one that isn't paused.
 - A pause outlasts safe mode, and a task that's resumed in safe mode rests until that ends. Every boot

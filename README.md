@@ -157,9 +157,9 @@ fn main() {
 }
 ```
 
-A paused task rests, as an optional one does in safe mode: it can't begin, needn't check in, and doesn't hold up forgiving. Any or all of the optional tasks may be paused, for any length of time. An essential one is refused: `pause` returns false, and changes nothing.
+A paused task rests, as an optional one does in safe mode: it can't begin new work, needn't check in, and doesn't hold up forgiving. Any or all of the optional tasks may be paused, for any length of time. An essential one is refused: `pause` returns false, and changes nothing.
 
-**Work that has already begun still has to end in a check-in,** or a motor that jammed just before the pause would go unnoticed. It has its work limit, or with none, one deadline from its `begin`. A task with no deadline is awaited in each round until it checks in. Resuming gives that work no more time.
+**Work that has already begun still has to end in a check-in,** or a motor that jammed just before the pause would go unnoticed. So a task that's paused at work may `begin` again until it checks in, since that's the same piece of work, and is refused from then on. The work has its work limit, or with none, one deadline from its first `begin`. A task with no deadline is awaited in each round until it checks in. Neither beginning again nor resuming gives it more time.
 
 A resumed task may begin at once, and its deadline counts from that moment. With no deadline, it has to check in between every two feeds, starting from the next one. Pausing a paused task changes nothing, and nor does resuming one that isn't paused.
 
@@ -192,7 +192,7 @@ For any board:
 - The supervisor feeds only when the timer's last reading was inside the window.
 - It never feeds once that reading is past the due time that it has worked out for a task with a deadline, unless the task is resting.
 - It feeds only when every task with no deadline has checked in since the last feed, or was paused or resting for some of that time.
-- `begin` never lets a paused task run. Otherwise it lets only essential tasks run in safe mode, and every task in normal mode.
+- `begin` lets a paused task run exactly when it's already at work. Otherwise it lets only essential tasks run in safe mode, and every task in normal mode. A task that it refuses is neither at work nor awaited.
 - An essential task is never paused, and an optional one is never refused a pause. A boot starts with nothing paused.
 - A refused pause changes nothing, and nor does pausing a paused task or resuming one that isn't. Neither call pauses or resumes any other task, or excuses another's missing check-in.
 - A task counts as at work only from its own `begin` until its own `check_in`.
@@ -236,7 +236,7 @@ Where the proofs stop:
 ## What's only tested
 - Which deadlines are refused, that a task with one keeps its name, role and limits, when it's late, exactly how soon that brings a reset, whom the boot then names, and when a stretch that waits for a check-in ends. There are examples, and two plain models with clocks of their own (tests/).
 - With a main loop that's faster than a tick: that nothing runs fast, that it's slow by no more than one part in `opens`, that safe mode ends, and that ticks which run on through a feed lose no time (tests/fast_loop.tests).
-- How long a task with a deadline has once it's resumed, or if it's paused at work, and that a paused one doesn't hold up forgiving. Both models have pauses, and tests/pauses.tests has examples.
+- How long a task with a deadline has once it's resumed, or if it's paused at work, that one that keeps to time causes no reset however it's paused, and that a paused one doesn't hold up forgiving. Both models have pauses, and tests/pauses.tests has examples.
 - Wider damage fails a checksum: every flip of up to four bits in a word or a mark, stuck, inverted or swapped words, and random noise. Noise has one chance in 2^32 of passing a word's CRC-32C.
 - The checksum is the standard CRC-32C.
 - The supervisor makes the same writes as a plain version that shares none of its functions, and the incubator has the same state as a plain one after every tick (tests/tuned.tests). The supervisor also agrees with a model that has no record at all (tests/model.tests).

@@ -47,7 +47,7 @@ pub unique type Supervisor {
   pub readonly running: TaskSet = TaskSet {},
   // The tasks that firmware has paused since the boot, and not resumed.
   pub readonly paused: TaskSet = TaskSet {},
-  // The tasks that may begin work.
+  // The tasks that may begin new work.
   allowed: TaskSet,
   // Those of them that have no deadline, and aren't unheard. One test of this keeps them clear of
   // every rarer case.
@@ -147,7 +147,7 @@ pub fn Supervisor.mode(self) -> Mode {
   recovery.mode_after(@strikes, @policy)
 }
 
-// The tasks that may begin work: those that run in the current mode, and aren't paused.
+// The tasks that may begin new work: those that run in the current mode, and aren't paused.
 pub fn Supervisor.active(self) -> TaskSet { @allowed }
 
 // The tasks that have to check in. One that was paused while at work may yet hang, so it rests only
@@ -171,7 +171,8 @@ fn Supervisor.watched(self) -> TaskSet { @on_duty().intersection(@roster.timed) 
 // between is then named even if it had already checked in during this round. It returns false if
 // the task must skip its work, because it's paused, or optional in safe mode. That may end at the
 // next poll, so a task that's refused has to try again in time to check in within one window, or
-// its deadline.
+// its deadline. A task that was paused at work may begin again until it checks in, since that's the
+// same piece of work, and it gets no more time for it.
 pub inline fn Supervisor.begin(edit self, task: Task) -> Bool uses Board {
   // The first test implies the second. It's there to be shared with the one below.
   require @routine.has(task) or @roster.everyone.has(task)
@@ -180,8 +181,13 @@ pub inline fn Supervisor.begin(edit self, task: Task) -> Bool uses Board {
   claim @waiting == old @waiting
   claim if (old self).awaits_unheard() { @awaits_unheard() }
   claim result
-    == (not @paused.has(task)
-      and if @mode() == :safe { @roster.essential.has(task) } else { @roster.everyone.has(task) })
+    == if @paused.has(task) {
+      (old @running).has(task)
+    } else if @mode() == :safe {
+      @roster.essential.has(task)
+    } else {
+      @roster.everyone.has(task)
+    }
 
   // No other task is taken to be at work, and so blamed for a reset.
   claim every other: Task {
@@ -197,7 +203,7 @@ pub inline fn Supervisor.begin(edit self, task: Task) -> Bool uses Board {
   prove if @routine.has(task) { @allowed.has(task) and not @roster.timed.has(task) }
   if not @routine.has(task) {
     hint.cold_path()
-    if not @allowed.has(task) { return false }
+    if not @on_duty().has(task) { return false }
     if @roster.timed.has(task) {
       @deadlines.begin(@roster, task, Board.elapsed_ticks(), @running.has(task))
     }
@@ -265,8 +271,8 @@ pub inline fn Supervisor.check_in(edit self, task: Task) uses Board {
 }
 
 // Rests an optional task for as long as firmware likes, or until the next boot. Returns true if the
-// task is now paused, which an essential one never is. Work that it has already begun still has to
-// end in a check-in, or a hang would go unnoticed.
+// task is now paused, which an essential one never is. Work that it has already begun may go on,
+// and still has to end in a check-in, or a hang would go unnoticed.
 pub fn Supervisor.pause(edit self, task: Task) -> Bool uses Board {
   require @roster.everyone.has(task)
 

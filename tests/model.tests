@@ -160,7 +160,7 @@ fn make(move: Move, edit machine: Machine, edit model: Model) {
   match move {
     :begin(job) => {
       may_run = with Board = edit machine.chip { machine.supervisor.begin(machine.tasks[Int(job)]) }
-      expect may_run == model.may_begin(job)
+      expect may_run == (model.may_begin(job) or model.is_at_work(job))
       model.begin(job)
     }
     :check_in(job) => {

@@ -110,9 +110,9 @@ test "so does a hung task with no deadline, even if it had checked in during tha
 test "a task that's paused at work rests once it has checked in" {
   var rig = Rig(each(none, 100))
   rig.pause_at(10, now => only_at(now, 5, :begin))
-  expect not rig.begin()
+  expect rig.begin()
   rig.run(10_000, busy, now => only_at(now, 60, :check_in))
-  expect rig.chip.is_running and rig.last_feed == 10_000
+  expect rig.chip.is_running and rig.last_feed == 10_000 and not rig.begin()
 }
 
 // Asks to begin on each of these ticks, and checks in on the last if it was allowed to.

@@ -145,7 +145,7 @@ fn has(tasks: TaskSet, index: Int) -> Bool { (tasks.bits >> index) % 2 == 1 }
 fn bit_of(task: Task) -> u16 { u16(1) << task.index }
 
 pub fn PlainSupervisor.begin(edit self, task: Task) -> Bool {
-  if @active().bits & bit_of(task) == 0 { return false }
+  if not has(@active(), task.index) and not has(@running, task.index) { return false }
   if not has(@running, task.index) { @began[task.index] = @now() }
   @running.bits |= bit_of(task)
   @save_suspects()
