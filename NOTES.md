@@ -15,7 +15,10 @@ None.
    supervisor is polled.
 5. A damaged record is never trusted, even if the power is cut while a boot replaces it.
 6. Repeated failures bring the incubator up in safe mode, where it only holds its temperature.
-7. No hang cooks the eggs.
+7. No hang cooks the eggs in the bundled incubator. With its heat model and window, nor does one in
+   other firmware, if a reset turns the heater off, and the thermostat is essential, has no deadline or
+   one of at most 3,000 ticks, and checks in within 40 ticks of reading the temperature. The supervisor
+   accepts a longer deadline, which can cook them whatever the work limit.
 8. No failure is forgiven until every task that runs has checked in, so a task that never does brings
    safe mode, however long its deadline.
 9. An essential task is never paused.

@@ -36,7 +36,7 @@ fn main() {
 | Call | What it does |
 |-|-|
 | `roster.register(name, role)` | Adds one of up to 16 tasks. At least one has to be `:essential`. Register them all before the boot, and in the same order at every boot. |
-| `roster.register_with_deadline(name, role, deadline, work_limit)` | The same, for a slow task (see below). The work limit is optional. |
+| `roster.register_with_deadline(name, role, deadline, work_limit)` | The same, for a slow task (see below). The work limit is optional. A long deadline on a thermostat can cook the eggs. |
 | `Supervisor.boot(roster, policy)` | Reads the record. Call it once at each start, and then read `cause`, `blame`, `failures`, `found_damage` and `mode()`. The policy is optional. |
 | `begin(task)` | Marks the task as at work, or returns false if safe mode or a pause rests it. |
 | `check_in(task)` | Says that the task has finished a piece of work. |
@@ -97,7 +97,12 @@ Such a task holds up the feed only while it's *late*: when more ticks than its d
 
 The next boot names it if it was at work, or if it was late at the last poll and hadn't checked in since. A damaged record names every task. A resting task is never late, and its deadline counts from the poll that ends safe mode.
 
-A hang can go unnoticed for a whole deadline, so keep it short for a task that controls the heater.
+### A thermostat's deadline
+A hang can go unnoticed for a whole deadline, with the heater on, and the supervisor can't tell what's too long. **With the bundled heat model and the window of 20 to 60, the longest safe deadline is 3,000 ticks (2.5 minutes).** Three minutes lets the eggs reach 40.8 °C, and 40.5 °C is lethal.
+
+**A work limit doesn't help here.** It only counts from `begin` to `check_in`, so a thermostat that stops between two pieces of work still has its whole deadline.
+
+From 37.6 °C, the heater may stay on for 3,263 ticks. That has to cover the deadline, the 61 ticks to the reset, and the time from reading the temperature to checking in. So 3,202 is the very limit, on a board that loses no time and for work that takes none. 3,000 leaves room for a clock that's 5% slow (see below), and 40 ticks for that work. For another box or window, work out your own: if the window opens at 0 or 1, the clock may run at half speed, so halve it. Make the thermostat essential, or a pause could leave the heater on with nothing watching it.
 
 ### How slow the clock can be
 The watchdog's timer is the only clock, and it can't show part of a tick. If a feed starts it afresh, up to a tick is lost each time. The supervisor only feeds once the timer reads at least 1, so a window that opens at 0 is fed as one that opens at 1, and one that closes at 0 is never fed. **On such a board, deadlines, work limits and the healthy hour run slow by up to one part in `opens`.** They never run fast.
@@ -237,6 +242,7 @@ Where the proofs stop:
 - Which deadlines are refused, that a task with one keeps its name, role and limits, when it's late, exactly how soon that brings a reset, whom the boot then names, and when a stretch that waits for a check-in ends. There are examples, and two plain models with clocks of their own (tests/).
 - With a main loop that's faster than a tick: that nothing runs fast, that it's slow by no more than one part in `opens`, that safe mode ends, and that ticks which run on through a feed lose no time (tests/fast_loop.tests).
 - How long a task with a deadline has once it's resumed, or if it's paused at work, that one that keeps to time causes no reset however it's paused, and that a paused one doesn't hold up forgiving. Both models have pauses, and tests/pauses.tests has examples.
+- The longest safe deadline for a thermostat (tests/eggs.tests). The proof that the eggs stay below 37.8 °C is only about the bundled incubator, whose thermostat has no deadline.
 - Wider damage fails a checksum: every flip of up to four bits in a word or a mark, stuck, inverted or swapped words, and random noise. Noise has one chance in 2^32 of passing a word's CRC-32C.
 - The checksum is the standard CRC-32C.
 - The supervisor makes the same writes as a plain version that shares none of its functions, and the incubator has the same state as a plain one after every tick (tests/tuned.tests). The supervisor also agrees with a model that has no record at all (tests/model.tests).

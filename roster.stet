@@ -160,6 +160,10 @@ pub fn Roster.register(edit self, name: Str, role: Role) -> Task fails RosterErr
 
 // Registers a task that needn't check in between every two feeds. The deadline is the most ticks
 // allowed between its check-ins, and the work limit is the most from `begin` to `check_in`.
+//
+// A hang between two pieces of work goes unnoticed for the whole deadline, whatever the work limit.
+// So with the bundled heat model and window, give a thermostat at most 3,000 ticks, or it can cook
+// the eggs.
 pub fn Roster.register_with_deadline(
   edit self,
   name: Str,
