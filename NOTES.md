@@ -4,6 +4,8 @@
 None.
 
 ## Rules that must always hold
+These are for a board that does all that README.md lists.
+
 1. The timer is never fed outside its window.
 2. The timer is never fed while the check-in of any task that runs is missing. A task with a deadline
    is missing only while it's late. A task *runs* unless safe mode or a pause rests it.

@@ -48,7 +48,24 @@ A task with no deadline *keeps to time* if it checks in at least once in every `
 
 Put all of its work between `begin` and `check_in`, since a hang elsewhere can't be pinned on a task that has already checked in. The record is brought up to date at each call, so it's right even if the hang stops the supervisor too.
 
-For your own hardware, provide the `Board` port in board.stet. It needs a timer, a reset flag and 24 bytes of battery-backed memory.
+## Your own board
+Provide the `Board` port in board.stet. It needs a timer, a reset flag and 24 bytes of battery-backed memory, and **it has to do all of this.** The supervisor can't tell if it doesn't.
+
+| The board has to | Or else |
+|-|-|
+| Run its timer from 0 at each start, and reset the machine once that passes `closes`. | A hang goes unnoticed, in the boot too. |
+| Report a window that never changes, closes at 1 or later, and in which the watchdog takes every feed. | A healthy machine is reset. |
+| Give the whole ticks since the last feed, rounded down. | If it rounds up, feeds come too early, and deadlines run fast. Even rounded down, they may run slow (see How slow the clock can be). |
+| Turn the heater off at a reset. | A hang can cook the eggs, though it's caught. |
+| Set the flag at each watchdog reset and no other, and clear it when it's told to. | Failures aren't counted and never bring safe mode, or power cuts are counted and do. |
+| **Keep the flag until it's cleared, even through a power cut.** | A cut before the next boot has saved the blame leaves the previous failure's blame in place, which may name the wrong task. If that boot had written nothing, the failure isn't counted either. |
+| **Store each 64-bit word whole or not at all, even if a reset or a power cut comes in the middle.** | A cut between two halves is reported as damage. That brings safe mode, and the count of failures starts again. Nearly every call stores, so this can happen at any time. |
+| Finish each store, and each clearing of the flag, before it returns, so that none is held in a cache or passes another. | A reset or a cut can lose a failure, count it twice or blame the wrong task. |
+| Keep the memory through resets and power cuts. | If a power cut wipes it to zeros, it passes as new, so the counts are lost and safe mode ends. Any other loss is damage, and brings safe mode. |
+| Have all zeros in the memory when it's new. | The first boot reports damage, and is in safe mode. |
+| Leave the timer, the flag and the memory to the supervisor, in a bootloader too. | Another feed can hide a hang, clearing the flag loses a failure, and a store damages the record. |
+
+A 32-bit processor stores a word in two halves, so a plain store won't do. Its `Board` can keep two copies of each word, write the one that's not in use, and then switch to it with a single store. If the hardware's reset flag is lost with the power, the `Board` needs one that isn't. Copying it to battery-backed memory first thing at each start leaves only a cut before that copy, which loses the failure.
 
 ## Slow tasks
 A task of either role may have a *deadline*, the most ticks allowed between its check-ins, from 1 to 4,294,967,295. It may also have a *work limit*, the most ticks from `begin` to `check_in`, from 1 up to the deadline. Anything else fails with a `DeadlineError`. This turner runs once an hour, and its motor takes 20 seconds. On its third turn it jams.
@@ -171,7 +188,7 @@ A resumed task may begin at once, and its deadline counts from that moment. With
 Both calls work in safe mode. A pause outlasts it, and a task that's resumed there rests until it ends. **Every boot starts with nothing paused,** so firmware has to keep its own calendar, and pause again what it wants.
 
 ## Power cuts
-The power may be cut at any point in a boot. One that has no good record to start from first puts a *mark* in place of the counts, and writes the real counts last. Until then the record can't pass, and the mark tells the next boot what had been found: new memory, damage, or damage after a failure. A mark has a checksum, like every other word.
+On a board that does all that it has to (see Your own board), the power may be cut at any point in a boot. One that has no good record to start from first puts a *mark* in place of the counts, and writes the real counts last. Until then the record can't pass, and the mark tells the next boot what had been found: new memory, damage, or damage after a failure. A mark has a checksum, like every other word.
 
 ## Safe mode
 Only essential tasks run in safe mode, and only they have to check in. It begins after three failures with no healthy hour between them, or when a boot finds a damaged record. A healthy hour ends it, with no reboot, but a single failure in the next hour brings it back. `Policy` sets both numbers. A healthy hour ends at a feed, and goes on until every task that runs has checked in during it, even one that has only just been resumed. So a dead task isn't forgiven before its deadline shows it up.
@@ -232,7 +249,7 @@ In the simulated incubator, for any pattern of stalls and freezes:
 - The short path changes nothing. After every tick, the incubator is just as one that takes only full ticks.
 
 Where the proofs stop:
-- They take a board to behave as the simulated chip does, with each store either whole or lost. They don't cover firmware that uses the timer or the memory itself. Other code that feeds the timer can hide a hang.
+- They take a board to behave as the simulated chip does, with each store either whole or lost, and a reset flag that outlasts a power cut. They don't cover firmware that uses the timer or the memory itself. Other code that feeds the timer can hide a hang.
 - They take every boot to have the same roster and policy.
 - They cover a watchdog reset in the middle of a boot only if that boot follows a failure and has a good record.
 - Forgiving is proved for a healthy stretch of at least one tick.
@@ -243,6 +260,7 @@ Where the proofs stop:
 - With a main loop that's faster than a tick: that nothing runs fast, that it's slow by no more than one part in `opens`, that safe mode ends, and that ticks which run on through a feed lose no time (tests/fast_loop.tests).
 - How long a task with a deadline has once it's resumed, or if it's paused at work, that one that keeps to time causes no reset however it's paused, and that a paused one doesn't hold up forgiving. Both models have pauses, and tests/pauses.tests has examples.
 - The longest safe deadline for a thermostat (tests/eggs.tests). The proof that the eggs stay below 37.8 °C is only about the bundled incubator, whose thermostat has no deadline.
+- What goes wrong on a board that splits a store, reorders writes, or loses its flag or its memory (tests/boards.tests).
 - Wider damage fails a checksum: every flip of up to four bits in a word or a mark, stuck, inverted or swapped words, and random noise. Noise has one chance in 2^32 of passing a word's CRC-32C.
 - The checksum is the standard CRC-32C.
 - The supervisor makes the same writes as a plain version that shares none of its functions, and the incubator has the same state as a plain one after every tick (tests/tuned.tests). The supervisor also agrees with a model that has no record at all (tests/model.tests).

@@ -1,5 +1,6 @@
 // What the supervisor needs from the hardware: a windowed watchdog timer, the cause of the last
 // reset, and three words of memory that survive resets. chip.stet has a simulated board.
+// The supervisor can't tell if a board falls short. README.md lists all that one has to do.
 
 pub module
 
@@ -27,11 +28,14 @@ pub port Board {
   elapsed_ticks() readonly -> Ticks
   feed()
 
-  // A watchdog reset is reported until it's cleared, even if the power is cut first.
+  // A watchdog reset is reported until it's cleared, even if the power is cut first. Otherwise a
+  // cut in the next boot can lose the failure, or leave the wrong task blamed for it.
   reset_cause() readonly -> ResetCause
   clear_reset_cause()
 
-  // The memory is all zeros when it's new. A reset must not split one store.
+  // The memory is all zeros when it's new, and outlasts resets and power cuts. Neither may split a
+  // store, as they can on a 32-bit board, since that's taken for damage and brings safe mode. Each
+  // store, and each `clear_reset_cause`, has to take effect before it returns.
   load(address: Address) readonly -> u64
   store(address: Address, word: u64)
 }
