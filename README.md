@@ -225,7 +225,7 @@ For any board:
 
 On a simulated board whose timer starts afresh at a feed, for any window, and any calls with any time between them (proofs/late.stet):
 - A task with a deadline that begins some work and never checks in brings a reset within `2 * work limit + closes + 2` ticks of true time, however it's paused, resumed or begun again.
-- One that may run at a boot or at its last check-in, and is then silent and isn't paused, brings a reset within `2 * deadline + closes + 2` ticks.
+- One that isn't resting, and makes no check-in after the boot or after its last one, brings a reset within `2 * deadline + closes + 2` ticks of that, unless it's paused. For one that stays silent after a resume or the end of safe mode, that's only tested.
 
 On the simulated chip, for any window and any order of calls, with pauses and resumes among them (proved.stet and proofs/):
 - If it's polled on every tick and the window closes after 0, tasks with no deadlines that keep to time never cause a reset, after a slow boot or at the end of safe mode too.
