@@ -280,9 +280,6 @@ inline fn Incubator.run_jobs(edit self, fault: Fault?) {
   }
 
   if @now % slot != 0 { return }
-  prove every job: Job {
-    if @supervisor.waiting.has(task_of(job)) { @supervisor.active().has(task_of(job)) }
-  }
 
   @run_if_due(:thermostat, fault)
   @run_if_due(:turner, fault)

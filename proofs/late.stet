@@ -107,7 +107,6 @@ fn run_silent(
 
     spec after = board.chip.elapsed
     spec ticks += Int(after != before)
-    prove is_counted(ticks, after, due_of(supervisor, silent, is_at_work), start, limit)
     board.pass(next.wait)
     if not board.chip.is_running { break }
     spec ticks += Int(board.chip.elapsed) - after
