@@ -1,5 +1,6 @@
-import ./board { Address, Window }
+import ./board { Window }
 import ./chip { Chip }
+import ./tests/tap { Tap }
 
 const window = Window { opens: 3, closes: 6 }
 const policy = Policy { strike_limit: 3, healthy_stretch: 30 }
@@ -146,27 +147,10 @@ test "a full counter stays full" {
   expect rig.supervisor.failures == 134_217_727 and not rig.supervisor.found_damage
 }
 
-// Passes on a few writes, and loses the rest.
-type FailingPower { writes_left: Int }
-
-FailingPower is Board {
-  forward feed_window, elapsed_ticks, feed, reset_cause, load
-
-  fn clear_reset_cause(edit self) {
-    if @writes_left > 0 { Board.clear_reset_cause() }
-    @writes_left -= 1
-  }
-
-  fn store(edit self, address: Address, word: u64) {
-    if @writes_left > 0 { Board.store(address, word) }
-    @writes_left -= 1
-  }
-}
-
 // Starts a boot, and cuts the power after this many of its five writes.
 fn Rig.cut_boot(edit self, writes_left: Int) {
   @chip.restart()
-  with Board = edit @chip, Board = FailingPower { writes_left } {
+  with Board = edit @chip, Board = Tap.cut_after(writes_left) {
     _ = Supervisor.boot(@supervisor.roster, policy)
   }
 

@@ -1,6 +1,7 @@
 // What goes wrong on a board that falls short of README.md's list. The supervisor can't tell.
 
 import ./rig { Rig, busy, idle }
+import ./tap { Tap }
 import ../board { Address, Board, ResetCause }
 import ../watchdog { Supervisor }
 
@@ -24,42 +25,20 @@ test "a store that's split by a power cut is taken for damage, and loses the cou
   expect rig.supervisor.failures == 0
 }
 
-// Of a boot's writes, only those with these numbers arrive before the power is cut.
-type SomeWrites { arriving: List<Int>, made: Int = 0 }
-
-fn SomeWrites.arrives(edit self) -> Bool {
-  @made += 1
-  @arriving.has(@made)
-}
-
-SomeWrites is Board {
-  forward feed_window, elapsed_ticks, feed, reset_cause, load
-
-  fn clear_reset_cause(edit self) {
-    if @arrives() { Board.clear_reset_cause() }
-  }
-
-  fn store(edit self, address: Address, word: u64) {
-    if @arrives() { Board.store(address, word) }
-  }
-}
-
 // The thermostat fails, and then the turner, and the power is cut in the boot after that.
-fn cut_after_two_failures(arriving: List<Int>) -> Rig {
+fn cut_after_two_failures(take tap: Tap) -> Rig {
   var rig = Rig(100)
   _ = rig.run_out(idle, busy)
   rig.run(1000, busy, idle)
   rig.chip.restart()
-  with Board = edit rig.chip, Board = SomeWrites { arriving } {
-    _ = Supervisor.boot(rig.supervisor.roster)
-  }
+  with Board = edit rig.chip, Board = edit tap { _ = Supervisor.boot(rig.supervisor.roster) }
 
   rig
 }
 
 test "a reset flag that's lost in a power cut blames the wrong task, and may lose the failure" {
   (writes, failures) = each((0, 1), (1, 2))
-  var rig = cut_after_two_failures([1].first_items(writes)), sound = copy rig
+  var rig = cut_after_two_failures(Tap.cut_after(writes)), sound = copy rig
   with Board = edit rig.chip { Board.clear_reset_cause() }
   rig.reboot()
   expect rig.supervisor.failures == failures and rig.missing() == ["thermostat"]
@@ -71,7 +50,7 @@ test "a reset flag that's lost in a power cut blames the wrong task, and may los
 // The third write clears the flag, and the fourth ends the note that the reset has been counted.
 test "writes that arrive out of order lose a failure, or count it twice" {
   (write, failures) = each((3, 1), (4, 3))
-  var rig = cut_after_two_failures([write])
+  var rig = cut_after_two_failures(Tap { arriving: [write] })
   rig.reboot()
   expect rig.supervisor.failures == failures
 }

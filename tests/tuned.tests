@@ -1,39 +1,13 @@
 // Compares the tuned supervisor and incubator with the plain ones, after every call.
 
 import ./plain { PlainIncubator, PlainSupervisor }
+import ./tap { Tap }
 import ../board { Address, Board, Window }
 import ../chip { Chip }
 import ../incubator { Fault, Incubator, Job, hour, second }
 import ../record { Record }
 import ../roster { Role, Roster, Task }
 import ../watchdog { Policy, Supervisor }
-
-type Write = feed | clear | store(Address, u64)
-
-// Notes each write on its way to the board, so that a skipped or reordered one shows. If the power
-// fails, the writes after the first `lasts_for` don't arrive.
-type Tap { writes: List<Write> = [], lasts_for: Int? = none }
-
-fn Tap.note(edit self, write: Write) -> Bool {
-  @writes.push(write)
-  @lasts_for is not some(limit) or @writes.size <= limit
-}
-
-Tap is Board {
-  forward feed_window, elapsed_ticks, reset_cause, load
-
-  fn feed(edit self) {
-    if @note(:feed) { Board.feed() }
-  }
-
-  fn clear_reset_cause(edit self) {
-    if @note(:clear) { Board.clear_reset_cause() }
-  }
-
-  fn store(edit self, address: Address, word: u64) {
-    if @note(:store(address, word)) { Board.store(address, word) }
-  }
-}
 
 fn expect_same_chips(chip: Chip, plain: Chip) {
   expect chip.memory == plain.memory and chip.elapsed == plain.elapsed
@@ -51,9 +25,9 @@ fn expect_same_supervisors(supervisor: Supervisor, plain: PlainSupervisor) {
 
 type Twins { chip: Chip, supervisor: Supervisor, plain_chip: Chip, plain: PlainSupervisor }
 
-fn Twins.boot(take chip: Chip, roster: Roster, policy: Policy, lasts_for: Int? = none) -> Twins {
+fn Twins.boot(take chip: Chip, roster: Roster, policy: Policy, take tap: Tap = Tap {}) -> Twins {
   chip.restart()
-  var plain_chip = copy chip, tap = Tap { lasts_for }, plain_tap = Tap { lasts_for }
+  var plain_chip = copy chip, plain_tap = copy tap
   supervisor = with Board = edit chip, Board = edit tap { Supervisor.boot(roster, policy) }
   plain = with Board = edit plain_chip, Board = edit plain_tap {
     PlainSupervisor.boot(roster, policy)
@@ -176,7 +150,7 @@ fn compare(setup: Setup, timings: [Timing?], steps: [Step]) {
       }
       :reboot => twins = Twins.boot(twins.chip, roster, policy)
       :cut_boot(writes) => {
-        twins = Twins.boot(twins.chip, roster, policy, lasts_for: writes)
+        twins = Twins.boot(twins.chip, roster, policy, Tap.cut_after(writes))
         twins = Twins.boot(twins.chip, roster, policy)
       }
     }
