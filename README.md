@@ -263,7 +263,7 @@ Where the proofs stop:
 - What goes wrong on a board that splits a store, reorders writes, or loses its flag or its memory (tests/boards.tests).
 - Wider damage fails a checksum: every flip of up to four bits in a word or a mark, stuck, inverted or swapped words, and random noise. Noise has one chance in 2^32 of passing a word's CRC-32C.
 - The checksum is the standard CRC-32C.
-- The supervisor makes the same writes as a plain version that shares none of its functions, and the incubator has the same state as a plain one after every tick (tests/tuned.tests). The supervisor also agrees with a model that has no record at all (tests/model.tests).
+- The supervisor makes the same writes as a plain version that shares none of its functions, and the incubator has the same state as a plain one after every tick (tests/package_matches_plain_twins.tests). The supervisor also agrees with a model that has no record at all (tests/supervisor_matches_rules_model.tests).
 - Constant time. A check-in is a few bit operations and one store, however many tasks there are. `pause` and `resume` work out at most two checksums. Only the whole hatch is timed.
 - The incubator warms up from cold, turns its eggs hourly and shows their temperature. It stays warm enough through the repeated resets of a broken turner, over a whole hatch.
 

@@ -5,7 +5,7 @@ part proofs/cuts, proofs/hatch, proofs/late, proofs/pauses, proofs/poll, proofs/
 
 import ./board { Address, Board, ResetCause, Ticks, Window, retained_words }
 import ./chip { Chip }
-import ./fine_chip { FineChip, Micros, micros_per_tick }
+import ./support/fine_chip { FineChip, Micros, micros_per_tick }
 import ./heat
 import ./incubator { Fault, Incubator }
 import ./record { Blame }

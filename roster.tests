@@ -24,7 +24,6 @@ test "sixteen tasks fit, and a seventeenth is refused" {
   expect roster.names_of(roster.everyone) == List.filled_by(16, number => "task {number}")
 }
 
-// The ticket's case 8.
 test "a refused deadline or work limit leaves the name and the position free" {
   var roster = Roster()
   _ = roster.register("thermostat", :essential)

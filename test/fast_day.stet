@@ -2,7 +2,7 @@
 
 import ../board { Board, Window }
 import ../chip { Chip }
-import ../fine_chip { FineChip, Micros, micros_per_tick }
+import ../support/fine_chip { FineChip, Micros, micros_per_tick }
 import ../incubator { day, hour }
 import ../roster { Roster }
 import ../watchdog { Supervisor }

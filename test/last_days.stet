@@ -50,7 +50,7 @@ fn rests(turner_count: Int) -> Bool {
   chip.is_running
 }
 
-// The first is the ticket's case 1. The second pauses as many tasks as a roster can.
+// The first has one turner. The second pauses as many tasks as a roster can.
 fn main() -> u8 {
   if rests(1) and rests(15) { 0 } else { 1 }
 }

@@ -42,7 +42,7 @@ fn survives(turner_count: Int, thermostat_deadline: Int?) -> Bool {
   chip.is_running
 }
 
-// The first is the ticket's case 1. In the second, all sixteen tasks have deadlines.
+// The first has one turner. In the second, all sixteen tasks have deadlines.
 fn main() -> u8 {
   if survives(1, none) and survives(15, 1) { 0 } else { 1 }
 }

@@ -1,24 +1,24 @@
-// Tasks with deadlines, at the incubator's timings. The numbered cases are the ticket's.
+// Tasks with deadlines, at the incubator's timings.
 
 import ./rig { Act, FastBoard, Rig, busy, hourly, idle, only_at }
 import ../board { Address, Board }
 import ../watchdog { Supervisor }
 
-test "case 2: a silent task stops the feeds just after its deadline, and is named" {
+test "a silent task stops the feeds just after its deadline, and is named" {
   (deadline, ticks) = each((100, (100, 161)), (99, (80, 141)))
   var rig = Rig(deadline)
   expect rig.run_out(busy, idle) == ticks
   expect rig.supervisor.failures == 1 and rig.missing() == ["turner"] and rig.running() == []
 }
 
-test "case 2: a late task that checks in before the reset is no longer late" {
+test "a late task that checks in before the reset is no longer late" {
   var rig = Rig(100)
   rig.run(130, busy, now => only_at(now, 130, :check_in))
   expect rig.last_feed == 130
   expect rig.run_out(busy, idle) == (230, 291) and rig.supervisor.failures == 1
 }
 
-test "case 4: a task that's in time is named only if it's at work" {
+test "a task that's in time is named only if it's at work" {
   act: Act = each(:nothing, :begin)
   var rig = Rig(1000)
   (_, reset) =
@@ -55,7 +55,7 @@ test "the time that a boot takes counts toward a deadline" {
   expect rig.run_out(busy, idle) == (90, 151)
 }
 
-test "case 7: a rested task has its whole deadline from the end of safe mode" {
+test "a rested task has its whole deadline from the end of safe mode" {
   var rig = Rig(90), finishes = -1
   rig.fail_times(3)
   for now in 0..=150_000 {
@@ -94,13 +94,13 @@ test "a damaged record can't clear a task that has a deadline" {
 }
 
 // test/slow_tasks.stet runs all three weeks of it.
-test "case 1: an hourly turner with a slow motor causes no reset" {
+test "an hourly turner with a slow motor causes no reset" {
   var rig = Rig(78_000, work_limit: 600)
   rig.run(300_000, busy, now => hourly(now, 400))
   expect rig.chip.is_running and rig.last_feed == 300_000
 }
 
-test "case 3: beginning again doesn't restart the work limit" {
+test "beginning again doesn't restart the work limit" {
   var rig = Rig(78_000, work_limit: 600)
   expect rig.run_out(busy, now => if now >= 1000 { :begin } else { :nothing }) == (1600, 1661)
   expect rig.missing() == ["turner"] and rig.running() == ["turner"]
@@ -132,7 +132,7 @@ test "work that safe mode refuses doesn't start the work limit" {
   expect rig.running() == []
 }
 
-test "case 5: a dead turner brings safe mode, though its deadline is over an hour" {
+test "a dead turner brings safe mode, though its deadline is over an hour" {
   var rig = Rig(78_000)
   for failures in 1..=3 {
     expect rig.run_out(busy, idle).1 == 78_061 and rig.supervisor.failures == failures
@@ -147,7 +147,7 @@ test "case 5: a dead turner brings safe mode, though its deadline is over an hou
   expect rig.supervisor.failures == 4 and rig.supervisor.mode() == :safe
 }
 
-test "case 6: a failure is forgiven at the first feed after every task has checked in" {
+test "a failure is forgiven at the first feed after every task has checked in" {
   var rig = Rig(100_000)
   rig.fail_times(1)
   rig.run(80_019, busy, now => only_at(now, 80_010, :check_in))

@@ -2,7 +2,7 @@
 
 import ../board { Board }
 import ../chip { Chip }
-import ../fine_chip { FineChip, Micros, micros_per_tick }
+import ../support/fine_chip { FineChip, Micros, micros_per_tick }
 import ../heat { Temperature }
 import ../incubator { window }
 import ../roster { Roster }
@@ -47,7 +47,7 @@ fn longest_to_reset(deadline: Int, wait: Micros) -> Int {
   longest
 }
 
-test "case 8: a deadline of 3,000 spares the eggs, and 3,600 doesn't, whatever the work limit" {
+test "a deadline of 3,000 spares the eggs, and 3,600 doesn't, whatever the work limit" {
   (deadline, reset, reached) = each((3000, 3061, 4033), (3600, 3661, 4083))
   expect ticks_to_reset(deadline) == reset and hundredths(heated_for(reset)) == reached
 }

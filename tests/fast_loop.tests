@@ -4,7 +4,7 @@
 import ./rig { Act, busy, idle, only_at }
 import ../board { Board, Window }
 import ../chip { Chip }
-import ../fine_chip { FineChip, Micros, micros_per_tick }
+import ../support/fine_chip { FineChip, Micros, micros_per_tick }
 import ../roster { Roster, Task }
 import ../watchdog { Policy, Supervisor }
 
@@ -89,27 +89,27 @@ fn safe_mode_ends(wait: Micros) -> Int {
   firmware.now - wait
 }
 
-test "case 1: a stalled thermostat brings a reset, though the loop is faster than a tick" {
+test "a stalled thermostat brings a reset, though the loop is faster than a tick" {
   var firmware = Firmware.alone(open_window, 100, work_limit: 20)
   expect 20 * tick < firmware.run_out(each(10, 30, 49) * ms, jams) <= 101 * tick
 }
 
-test "case 2: so does a jammed turner" {
+test "a jammed turner brings a reset, though the loop is faster than a tick" {
   var firmware = Firmware.with_turner(open_window)
   expect 600 * tick < firmware.run_out(each(10, 30, 49) * ms, jams) <= 1261 * tick
 }
 
-test "case 2: so does a dead turner" {
+test "a dead turner brings a reset, though the loop is faster than a tick" {
   var firmware = Firmware.with_turner(open_window)
   expect 78_000 * tick < firmware.run_out(each(10, 30, 49) * ms, idle) <= 156_061 * tick
 }
 
-// test/fast_day.stet has the rest of this case.
-test "case 3: safe mode ends, though the loop is faster than a tick" {
+// test/fast_day.stet shows that the same loops cause no reset in a whole healthy day.
+test "safe mode ends, though the loop is faster than a tick" {
   expect 72_000 * tick <= safe_mode_ends(each(10, 30, 49) * ms) <= 144_000 * tick
 }
 
-test "case 4: a loop of exactly one tick loses no time" {
+test "a loop of exactly one tick loses no time" {
   var stalled = Firmware.alone(open_window, 100, work_limit: 20)
   var jammed = Firmware.with_turner(open_window), dead = Firmware.with_turner(open_window)
   expect stalled.run_out(tick, jams) == 81 * tick
@@ -118,7 +118,7 @@ test "case 4: a loop of exactly one tick loses no time" {
   expect safe_mode_ends(tick) == 72_000 * tick
 }
 
-test "case 4: a window that opens later is fed as soon as it opens" {
+test "a window that opens later is fed as soon as it opens" {
   var firmware = Firmware.with_turner(Window { opens: 20, closes: 60 })
   expect firmware.run_out(49 * ms, idle) / tick == 80_323
 }

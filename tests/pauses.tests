@@ -1,4 +1,4 @@
-// Pausing and resuming, at the incubator's timings. The numbered cases are the ticket's.
+// Pausing and resuming, at the incubator's timings.
 
 import ./rig { Act, FastBoard, Rig, busy, idle, only_at }
 import ../board { Board }
@@ -34,7 +34,7 @@ test "a paused task can't begin, and needn't check in" {
   expect rig.chip.is_running and rig.last_feed == 10_000
 }
 
-test "case 4: an essential task is refused, and a boot starts with nothing paused" {
+test "an essential task is refused, and a boot starts with nothing paused" {
   var rig = Rig(100)
   rig.pause_at(10, idle)
   expect not rig.pause(rig.thermostat) and rig.paused() == ["turner"]
@@ -43,7 +43,7 @@ test "case 4: an essential task is refused, and a boot starts with nothing pause
   expect rig.paused() == [] and rig.begin()
 }
 
-test "case 5: a paused task doesn't hold up forgiving" {
+test "a paused task doesn't hold up forgiving" {
   var rig = Rig(each(100_000, none))
   rig.fail_times(1)
   rig.pause_at(0, idle)
@@ -53,7 +53,7 @@ test "case 5: a paused task doesn't hold up forgiving" {
   expect rig.supervisor.strikes == 0
 }
 
-test "case 6: a task that's paused in safe mode stays paused when that ends" {
+test "a task that's paused in safe mode stays paused when that ends" {
   var rig = Rig(each(100, none))
   rig.fail_times(3)
   rig.pause_at(10, idle)
@@ -99,7 +99,7 @@ test "a motor that jams just before the pause still brings a reset, and is named
   expect rig.missing() == ["turner"] and rig.running() == ["turner"]
 }
 
-test "so does a hung task with no deadline, even if it had checked in during that round" {
+test "a task with no deadline that hangs before its pause brings a reset, even if it had checked in" {
   (began, ticks) = each((101, (100, 161)), (105, (120, 181)))
   var rig = Rig(none)
   rig.pause_at(110, now => if now < began { :both } else { :begin })
@@ -166,7 +166,7 @@ test "a task that always hangs brings safe mode, though it's paused before its l
   expect rig.supervisor.mode() == :safe
 }
 
-test "case 2: the deadline counts from the resume, and repeated calls change nothing" {
+test "the deadline counts from the resume, and repeated calls change nothing" {
   var rig = Rig(100)
   for tick in [50, 60] { rig.pause_at(tick, idle) }
   for tick in [1010, 1050] { rig.resume_at(tick, idle) }
@@ -182,7 +182,7 @@ test "a resumed task has exactly its deadline" {
   expect rig.run_out(busy, idle) == (last_feed, last_feed + 61)
 }
 
-test "case 3: a resumed task with no deadline is awaited from the next feed on" {
+test "a resumed task with no deadline is awaited from the next feed on" {
   var rig = Rig(none)
   rig.pause_at(110, busy)
   rig.resume_at(1010, idle)
@@ -196,7 +196,7 @@ test "a resumed task may begin at once" {
   expect rig.begin()
 }
 
-test "case 7: a task that's resumed in safe mode rests until that ends" {
+test "a task that's resumed in safe mode rests until that ends" {
   var rig = Rig(100)
   rig.fail_times(3)
   rig.pause_at(10, idle)

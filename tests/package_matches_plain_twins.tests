@@ -1,6 +1,6 @@
-// Compares the tuned supervisor and incubator with the plain ones, after every call.
+// Compares the real supervisor and incubator with those in plain_twins.tests, after every call.
 
-import ./plain { PlainIncubator, PlainSupervisor }
+import ./plain_twins { PlainIncubator, PlainSupervisor }
 import ./tap { Tap }
 import ../board { Address, Board, Window }
 import ../chip { Chip }

@@ -1,6 +1,6 @@
-// Plain versions of the supervisor and the incubator, which tuned.tests compares the real ones
-// with. They work everything out afresh at each call. They read, recover and write the record by
-// their own code, so that a slip in the package's isn't made here too.
+// Plain twins of the supervisor and the incubator, for package_matches_plain_twins.tests. They work
+// everything out afresh at each call. They read, recover and write the record by their own code, so
+// that a slip in the package's isn't made here too.
 
 import crc
 import ../board { Address, Board, Ticks }

@@ -3,8 +3,8 @@
 
 must not panic
 
-import ./board { Address, Board, ResetCause, Ticks, Window }
-import ./chip { Chip }
+import ../board { Address, Board, ResetCause, Ticks, Window }
+import ../chip { Chip }
 
 pub const micros_per_tick = 50_000
 

@@ -1,5 +1,6 @@
-// Compares the supervisor and the chip with a plain model, which is written from SPEC.md, NOTES.md
-// and README.md and uses no bits, checksums or retained memory.
+// Compares the supervisor and the chip with a model of the rules in SPEC.md, NOTES.md and
+// README.md. The model uses no bits, checksums or retained memory, and shares nothing with
+// plain_twins.tests.
 
 import ../board { Board, Window }
 import ../chip { Chip }
