@@ -203,7 +203,7 @@ That prints the log of a three-week hatch with three faults. Its 36 million tick
 ## Speed
     stet build bench/main.stet -o tmp/bench && tmp/bench chip 3 && tmp/bench incubator 20
 
-That runs three-week hatches with a hang each day and one long fault. Sixteen tasks on the simulated chip take about 0.9 s a hatch, for 337 million pairs of `begin` and `check_in`. The incubator takes about 0.15 s. Either program peaks at about 0.5 MB. test/slow_tasks.stet runs a hatch in which all 16 tasks have deadlines, and test/last_days.stet one in which 15 are paused, in a few seconds.
+That runs three-week hatches with a hang each day and one long fault. Sixteen tasks on the simulated chip take about 0.9 s a hatch, for 337 million pairs of `begin` and `check_in`. The incubator takes about 0.15 s. Either program peaks at about 0.5 MB. test/turners.stet runs a hatch in which all 16 tasks have deadlines, and one in which 15 are paused, in a few seconds.
 
 A check-in works out no checksum. A CRC is linear, so it flips the task's own bits in the word that was last stored, and stores that. The incubator takes a short path on ticks when its jobs would change nothing but the display.
 

@@ -93,7 +93,7 @@ test "a damaged record can't clear a task that has a deadline" {
   expect rig.supervisor.found_damage and rig.missing() == ["thermostat", "turner"]
 }
 
-// test/slow_tasks.stet runs all three weeks of it.
+// test/turners.stet runs all three weeks of it.
 test "an hourly turner with a slow motor causes no reset" {
   var rig = Rig(78_000, work_limit: 600)
   rig.run(300_000, busy, now => hourly(now, 400))

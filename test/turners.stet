@@ -1,5 +1,4 @@
-// Runs whole three-week hatches whose turners are paused after day 18, which are too long for a
-// test.
+// Runs whole three-week hatches whose turners have deadlines, which are too long for a test.
 
 import ../board { Board }
 import ../chip { Chip }
@@ -8,10 +7,15 @@ import ../roster { Roster, Task }
 import ../watchdog { Supervisor }
 
 // The turners try to begin on each hour, and take 400 ticks. Returns true if there was no reset,
-// and they were allowed every turn before the pause and none after it.
-fn rests(turner_count: Int) -> Bool {
+// and they were allowed every turn before any pause and none after it.
+fn hatches(turner_count: Int, thermostat_deadline: Int? = none, pause_at: Int? = none) -> Bool {
   var chip = Chip(window), roster = Roster(), turners = List<Task>(), turning = List<Task>()
-  thermostat = roster.register("thermostat", :essential)
+  thermostat = if thermostat_deadline is some(deadline) {
+    roster.register_with_deadline("thermostat", :essential, deadline)
+  } else {
+    roster.register("thermostat", :essential)
+  }
+
   for number in 0..turner_count {
     turners.push(roster.register_with_deadline("turner {number}", :optional, 78_000, 600))
   }
@@ -20,7 +24,7 @@ fn rests(turner_count: Int) -> Bool {
   start = Clock.monotonic()
   for now in 0..21 * day {
     with Board = edit chip {
-      if now == 18 * day {
+      if pause_at == now {
         for turner in turners {
           if not supervisor.pause(turner) { return false }
         }
@@ -32,7 +36,8 @@ fn rests(turner_count: Int) -> Bool {
           if supervisor.begin(turner) { turning.push(turner) }
         }
 
-        if turning.size != (if now < 18 * day { turner_count } else { 0 }) { return false }
+        is_paused = pause_at is some(tick) and now >= tick
+        if turning.size != (if is_paused { 0 } else { turner_count }) { return false }
       }
 
       if now % hour == 400 {
@@ -50,7 +55,9 @@ fn rests(turner_count: Int) -> Bool {
   chip.is_running
 }
 
-// The first has one turner. The second pauses as many tasks as a roster can.
+// Fifteen turners fill the roster. Eggs aren't turned after day 18.
 fn main() -> u8 {
-  if rests(1) and rests(15) { 0 } else { 1 }
+  turns_throughout = hatches(1) and hatches(15, thermostat_deadline: 1)
+  rests_at_the_end = hatches(1, pause_at: 18 * day) and hatches(15, pause_at: 18 * day)
+  if turns_throughout and rests_at_the_end { 0 } else { 1 }
 }
