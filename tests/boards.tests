@@ -19,7 +19,7 @@ HalfStores is Board {
 test "a store that's split by a power cut is taken for damage, and loses the count" {
   var rig = Rig(none)
   rig.fail_times(1)
-  with Board = edit rig.chip, Board = HalfStores {} { rig.supervisor.check_in(rig.thermostat) }
+  with Board = edit rig.board, Board = HalfStores {} { rig.supervisor.check_in(rig.thermostat) }
   rig.reboot()
   expect rig.supervisor.found_damage and rig.supervisor.mode() == :safe
   expect rig.supervisor.failures == 0
@@ -30,16 +30,14 @@ fn cut_after_two_failures(take tap: Tap) -> Rig {
   var rig = Rig(100)
   _ = rig.run_out(idle, busy)
   rig.run(1000, busy, idle)
-  rig.chip.restart()
-  with Board = edit rig.chip, Board = edit tap { _ = Supervisor.boot(rig.supervisor.roster) }
-
+  rig.cut_boot(tap)
   rig
 }
 
 test "a reset flag that's lost in a power cut blames the wrong task, and may lose the failure" {
   (writes, failures) = each((0, 1), (1, 2))
   var rig = cut_after_two_failures(Tap.cut_after(writes)), sound = copy rig
-  with Board = edit rig.chip { Board.clear_reset_cause() }
+  with Board = edit rig.board { Board.clear_reset_cause() }
   rig.reboot()
   expect rig.supervisor.failures == failures and rig.missing() == ["thermostat"]
 
@@ -64,8 +62,8 @@ StuckFlag is Board {
 }
 
 fn Rig.reboot_as(edit self, cause: ResetCause) {
-  @chip.restart()
-  @supervisor = with Board = edit @chip, Board = StuckFlag { cause } {
+  @restart()
+  @supervisor = with Board = edit @board, Board = StuckFlag { cause } {
     Supervisor.boot(@supervisor.roster)
   }
 }
@@ -74,7 +72,7 @@ test "a reset flag that stays set counts power cuts, and one that's never set co
   var stuck = Rig(none), unset = Rig(none)
   for _ in 0..3 {
     stuck.reboot_as(:too_late)
-    while unset.chip.is_running { unset.chip.tick() }
+    unset.freeze()
     unset.reboot_as(:power_on)
   }
 
@@ -85,7 +83,10 @@ test "a reset flag that stays set counts power cuts, and one that's never set co
 test "memory that's wiped in a power cut passes as new, which ends safe mode" {
   var rig = Rig(none)
   rig.fail_times(3)
-  for address in 0..3 { rig.chip.damage(address, rig.chip.memory[address]) }
+  for address in 0..3 {
+    rig.board.chip.damage(address, rig.board.chip.memory[address])
+  }
+
   rig.reboot()
   expect not rig.supervisor.found_damage and rig.supervisor.mode() == :normal
   expect rig.supervisor.failures == 0

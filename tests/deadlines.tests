@@ -1,8 +1,7 @@
 // Tasks with deadlines, at the incubator's timings.
 
 import ./rig { Act, FastBoard, Rig, busy, hourly, idle, only_at }
-import ../board { Address, Board }
-import ../watchdog { Supervisor }
+import ../board { Board }
 
 test "a silent task stops the feeds just after its deadline, and is named" {
   (deadline, ticks) = each((100, (100, 161)), (99, (80, 141)))
@@ -42,16 +41,15 @@ test "the blame goes by the last poll, and by any check-in since" {
   act: Act = each(:nothing, :check_in)
   rig.run(last_poll, busy, idle)
   rig.act(rig.task, act)
-  while rig.chip.is_running { rig.chip.tick() }
+  rig.freeze()
   rig.reboot()
   expect rig.missing() == if last_poll == 11 and act == :nothing { ["turner"] } else { [] }
 }
 
 test "the time that a boot takes counts toward a deadline" {
   var rig = Rig(99)
-  for _ in 0..30 { rig.chip.tick() }
-  rig.supervisor = with Board = edit rig.chip { Supervisor.boot(rig.supervisor.roster) }
-  rig.now = 30
+  for _ in 0..30 { rig.wait() }
+  rig.boot()
   expect rig.run_out(busy, idle) == (90, 151)
 }
 
@@ -61,14 +59,12 @@ test "a rested task has its whole deadline from the end of safe mode" {
   for now in 0..=150_000 {
     expect (rig.supervisor.mode() == :safe) == (now <= 72_000)
     expect (rig.supervisor.strikes == 0) == (now > 144_000)
-    if now % 60 == 0 and with Board = edit rig.chip { rig.supervisor.begin(rig.task) } {
-      finishes = now + 30
-    }
+    if now % 60 == 0 and rig.begin(rig.task) { finishes = now + 30 }
 
     rig.run(now, busy, _ => only_at(now, finishes, :check_in))
   }
 
-  expect rig.chip.is_running
+  expect rig.is_running()
 }
 
 test "a check-in while resting doesn't move the deadline that safe mode's end gives" {
@@ -88,7 +84,7 @@ test "an essential task's deadline runs on through the end of safe mode" {
 test "a damaged record can't clear a task that has a deadline" {
   var rig = Rig(1000)
   rig.run(100, idle, idle)
-  rig.chip.damage(0, 1)
+  rig.board.chip.damage(0, 1)
   rig.reboot()
   expect rig.supervisor.found_damage and rig.missing() == ["thermostat", "turner"]
 }
@@ -97,7 +93,7 @@ test "a damaged record can't clear a task that has a deadline" {
 test "an hourly turner with a slow motor causes no reset" {
   var rig = Rig(78_000, work_limit: 600)
   rig.run(300_000, busy, now => hourly(now, 400))
-  expect rig.chip.is_running and rig.last_feed == 300_000
+  expect rig.is_running() and rig.last_feed == 300_000
 }
 
 test "beginning again doesn't restart the work limit" {
@@ -116,7 +112,7 @@ test "work that runs over its limit is no failure if it ends before the reset" {
   work = each(660, 661)
   var rig = Rig(78_000, work_limit: 600)
   rig.run(100_000, busy, now => hourly(now, work))
-  expect rig.chip.is_running == (work == 660)
+  expect rig.is_running() == (work == 660)
 }
 
 test "beginning doesn't put off the deadline" {
@@ -185,7 +181,7 @@ test "the longest deadline stays exact, and holds up forgiving, over many times 
   overrun = u32(each(0, 1))
   for round in 1..=30 {
     board.elapsed = third + if round == 30 { overrun } else { 0 }
-    with Board = edit rig.chip, Board = edit board {
+    with Board = edit rig.board, Board = edit board {
       if round % 3 == 0 and round < 30 { rig.supervisor.check_in(rig.task) }
       expect rig.supervisor.begin(rig.task)
       rig.supervisor.check_in(rig.thermostat)

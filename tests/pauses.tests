@@ -5,23 +5,19 @@ import ../board { Board }
 import ../roster { Task }
 
 fn Rig.pause(edit self, task: Task) -> Bool {
-  with Board = edit @chip { @supervisor.pause(task) }
+  with Board = edit @board { @supervisor.pause(task) }
 }
 
 // Runs up to this tick, which starts with the pause.
 fn Rig.pause_at(edit self, tick: Int, task: fn(Int) -> Act) {
   @run(tick - 1, busy, task)
-  expect @now == tick and @pause(@task)
+  expect @now() == tick and @pause(@task)
 }
 
 fn Rig.resume_at(edit self, tick: Int, task: fn(Int) -> Act) {
   @run(tick - 1, busy, task)
-  expect @now == tick
-  with Board = edit @chip { @supervisor.resume(@task) }
-}
-
-fn Rig.begin(edit self) -> Bool {
-  with Board = edit @chip { @supervisor.begin(@task) }
+  expect @now() == tick
+  with Board = edit @board { @supervisor.resume(@task) }
 }
 
 fn Rig.paused(self) -> List<Text> { @supervisor.roster.names_of(@supervisor.paused) }
@@ -29,9 +25,9 @@ fn Rig.paused(self) -> List<Text> { @supervisor.roster.names_of(@supervisor.paus
 test "a paused task can't begin, and needn't check in" {
   var rig = Rig(each(none, 100))
   rig.pause_at(10, idle)
-  expect not rig.begin()
+  expect not rig.begin(rig.task)
   rig.run(10_000, busy, idle)
-  expect rig.chip.is_running and rig.last_feed == 10_000
+  expect rig.is_running() and rig.last_feed == 10_000
 }
 
 test "an essential task is refused, and a boot starts with nothing paused" {
@@ -40,7 +36,7 @@ test "an essential task is refused, and a boot starts with nothing paused" {
   expect not rig.pause(rig.thermostat) and rig.paused() == ["turner"]
   expect rig.run_out(now => if now <= 50 { :both } else { :nothing }, idle).1 == 121
   expect rig.missing() == ["thermostat"]
-  expect rig.paused() == [] and rig.begin()
+  expect rig.paused() == [] and rig.begin(rig.task)
 }
 
 test "a paused task doesn't hold up forgiving" {
@@ -60,11 +56,11 @@ test "a task that's paused in safe mode stays paused when that ends" {
   rig.run(71_999, busy, idle)
   expect rig.supervisor.mode() == :safe
   rig.run(72_000, busy, idle)
-  expect rig.supervisor.mode() == :normal and not rig.begin()
+  expect rig.supervisor.mode() == :normal and not rig.begin(rig.task)
   rig.run(143_999, busy, idle)
   expect rig.supervisor.strikes == 2
   rig.run(144_000, busy, idle)
-  expect rig.supervisor.strikes == 0 and rig.chip.is_running
+  expect rig.supervisor.strikes == 0 and rig.is_running()
 }
 
 test "pausing a task that's holding up the feed frees it at once" {
@@ -78,7 +74,7 @@ test "pausing a task that's holding up the feed frees it at once" {
 test "a paused task isn't named, even if the firmware freezes straight after the pause" {
   var rig = Rig(each(none, 10))
   rig.pause_at(30, idle)
-  while rig.chip.is_running { rig.chip.tick() }
+  rig.freeze()
   rig.reboot()
   expect rig.supervisor.failures == 1 and rig.missing() == []
 }
@@ -87,7 +83,7 @@ test "a damaged record names a task that was paused" {
   var rig = Rig(100)
   rig.pause_at(0, idle)
   rig.run(100, idle, idle)
-  rig.chip.damage(0, 1)
+  rig.board.chip.damage(0, 1)
   rig.reboot()
   expect rig.supervisor.found_damage and rig.missing() == ["thermostat", "turner"]
 }
@@ -110,9 +106,9 @@ test "a task with no deadline that hangs before its pause brings a reset, even i
 test "a task that's paused at work rests once it has checked in" {
   var rig = Rig(each(none, 100))
   rig.pause_at(10, now => only_at(now, 5, :begin))
-  expect rig.begin()
+  expect rig.begin(rig.task)
   rig.run(10_000, busy, now => only_at(now, 60, :check_in))
-  expect rig.chip.is_running and rig.last_feed == 10_000 and not rig.begin()
+  expect rig.is_running() and rig.last_feed == 10_000 and not rig.begin(rig.task)
 }
 
 // Asks to begin on each of these ticks, and checks in on the last if it was allowed to.
@@ -124,13 +120,13 @@ test "a turner that's paused in the middle of a turn may finish it, and is then 
   var rig = Rig(78_000, work_limit: 600)
   rig.pause_at(72_100, now => asks_throughout(now, 72_000, 72_400))
   for tick in 72_100..=72_400 {
-    expect rig.begin()
+    expect rig.begin(rig.task)
     rig.run(tick, busy, now => only_at(now, 72_400, :check_in))
   }
 
-  expect not rig.begin() and rig.paused() == ["turner"]
+  expect not rig.begin(rig.task) and rig.paused() == ["turner"]
   rig.run(1_728_000, busy, idle)
-  expect rig.chip.is_running
+  expect rig.is_running()
 }
 
 test "beginning again while paused gives a jammed turner no more time, and nor does resuming" {
@@ -146,14 +142,14 @@ test "a task with no deadline may finish its work too, and the feed waits for it
   rig.pause_at(110, now => if now < 100 { :both } else { :begin })
   feeds.push(rig.last_feed)
   for tick in 110..=150 {
-    expect rig.begin() == (tick <= 130)
+    expect rig.begin(rig.task) == (tick <= 130)
     rig.run(tick, busy, now => asks_throughout(now, 100, 130))
     feeds.push_unique(rig.last_feed)
   }
 
   expect feeds == [100, 130, 150]
   rig.run(1000, busy, idle)
-  expect rig.chip.is_running
+  expect rig.is_running()
 }
 
 test "a task that always hangs brings safe mode, though it's paused before its limit is up" {
@@ -193,7 +189,7 @@ test "a resumed task may begin at once" {
   var rig = Rig(each(none, 100))
   rig.pause_at(10, idle)
   rig.resume_at(each(10, 1010), idle)
-  expect rig.begin()
+  expect rig.begin(rig.task)
 }
 
 test "a task that's resumed in safe mode rests until that ends" {
@@ -202,14 +198,14 @@ test "a task that's resumed in safe mode rests until that ends" {
   rig.pause_at(10, idle)
   rig.resume_at(500, idle)
   rig.run(500, busy, idle)
-  expect rig.paused() == [] and not rig.begin()
+  expect rig.paused() == [] and not rig.begin(rig.task)
   expect rig.run_out(busy, now => only_at(now, 72_001, :begin)) == (72_100, 72_161)
   expect rig.missing() == ["turner"] and rig.running() == ["turner"]
 }
 
 test "pausing and resuming over and over can't hide a hang" {
   var rig = Rig(each(none, 10))
-  expect rig.begin()
+  expect rig.begin(rig.task)
   for tick in 0..=60 {
     rig.pause_at(tick, idle)
     rig.resume_at(tick, idle)
@@ -224,7 +220,7 @@ test "work that's paused has its whole work limit, though the deadline passes me
   if each(false, true) { rig.resume_at(960, idle) }
   finishes = each(1560, 1561)
   rig.run(2000, busy, now => only_at(now, finishes, :check_in))
-  expect rig.chip.is_running == (finishes == 1560)
+  expect rig.is_running() == (finishes == 1560)
 }
 
 test "with no work limit, work that's paused has one deadline from its beginning" {
@@ -280,11 +276,11 @@ test "a pause may last many times 2^32 ticks, and the longest deadline is exact 
   for round in 1..=11 {
     if round == 10 {
       board.elapsed = 4_000_000_000
-      with Board = edit rig.chip, Board = edit board { rig.supervisor.resume(rig.task) }
+      with Board = edit rig.board, Board = edit board { rig.supervisor.resume(rig.task) }
     }
 
     board.elapsed = if round <= 10 { 4_294_967_295 } else { 4_000_000_000 + overrun }
-    with Board = edit rig.chip, Board = edit board {
+    with Board = edit rig.board, Board = edit board {
       rig.supervisor.check_in(rig.thermostat)
       rig.supervisor.poll()
     }
@@ -314,20 +310,20 @@ test "a task that keeps to time and does as it's told never causes a reset, howe
   var next_start = gap, done = 0
   for (ticks, switch) in spells {
     is_paused = switch == :pause
-    if is_paused { rig.pause_at(rig.now, idle) } else { rig.resume_at(rig.now, idle) }
+    if is_paused { rig.pause_at(rig.now(), idle) } else { rig.resume_at(rig.now(), idle) }
     for _ in 0..Int(ticks) {
-      if rig.now >= next_start and rig.begin() {
+      if rig.now() >= next_start and rig.begin(rig.task) {
         expect done > 0 or not is_paused
         if done == work {
           rig.act(rig.task, :check_in)
-          next_start = rig.now + gap
+          next_start = rig.now() + gap
         }
 
         done = (done + 1) % (work + 1)
       }
 
-      rig.run(rig.now, busy, idle)
-      expect rig.chip.is_running
+      rig.run(rig.now(), busy, idle)
+      expect rig.is_running()
       expect watch == :each_round or not rig.supervisor.waiting.has(rig.task)
     }
   }

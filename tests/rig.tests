@@ -1,9 +1,12 @@
-// Two-task firmware at the incubator's timings, for the tests in this folder.
+// The firmware that the tests drive. On each pass of its main loop, the tasks act, the supervisor
+// is polled, and then time passes. A pass takes one tick, unless a test asks for less.
 
+import ./tap { Tap }
 import ../board { Board, Ticks, Window }
 import ../chip { Chip }
 import ../roster { Role, Roster, Task }
-import ../watchdog { Supervisor }
+import ../support/fine_chip { FineChip, Micros, micros_per_tick }
+import ../watchdog { Policy, Supervisor }
 
 // What a task does on one tick.
 pub type Act = nothing | begin | check_in | both
@@ -15,68 +18,148 @@ pub fn only_at(now: Int, tick: Int, act: Act) -> Act {
   if now == tick { act } else { :nothing }
 }
 
-// Firmware with a thermostat that has no deadline, and one other task. That's a turner if it has a
-// deadline, and otherwise a display.
+// How a task is registered.
+pub data Entry {
+  name: Text,
+  role: Role = :optional,
+  deadline: Int? = none,
+  work_limit: Int? = none,
+}
+
 pub data Rig {
-  chip: Chip,
+  board: FineChip,
   supervisor: Supervisor,
+  // In the order that they were registered.
+  tasks: List<Task>,
+  // The first and the last of them, which is all that most tests have.
   thermostat: Task,
   task: Task,
-  // These count from the latest start.
-  now: Int = 0,
+  // These count from the latest start. The last feed is in ticks.
+  micros: Int = 0,
   last_feed: Int = 0,
 }
 
-pub fn Rig.new(deadline: Int?, work_limit: Int? = none, role: Role = :optional) -> Rig {
-  var chip = Chip(Window { opens: 20, closes: 60 }), roster = Roster()
-  thermostat = roster.register("thermostat", :essential)
-  task = if deadline is some(ticks) {
-    roster.register_with_deadline("turner", role, ticks, work_limit)
-  } else {
-    roster.register("display", role)
+// Starts the chip, and boots firmware with these tasks.
+pub fn Rig.on(take chip: Chip, entries: [Entry], policy: Policy = Policy {}) -> Rig {
+  var roster = Roster(), tasks = List<Task>()
+  for entry in entries {
+    tasks.push(
+      if entry.deadline is some(ticks) {
+        roster.register_with_deadline(entry.name, entry.role, ticks, entry.work_limit)
+      } else {
+        roster.register(entry.name, entry.role)
+      }
+    )
   }
 
-  supervisor = with Board = edit chip { Supervisor.boot(roster) }
-  Rig { chip, supervisor, thermostat, task }
+  chip.restart()
+  supervisor = with Board = edit chip { Supervisor.boot(roster, policy) }
+  Rig {
+    board: FineChip { chip },
+    supervisor,
+    tasks,
+    thermostat: tasks[0],
+    task: tasks[tasks.size - 1],
+  }
+}
+
+// The usual firmware has a thermostat with no deadline, and one other task. That's a turner if it
+// has a deadline, and otherwise a display.
+pub fn Rig.new(
+  deadline: Int?,
+  work_limit: Int? = none,
+  role: Role = :optional,
+  window: Window = Window { opens: 20, closes: 60 },
+) -> Rig {
+  name = if deadline is none { "display" } else { "turner" }
+  thermostat = Entry { name: "thermostat", role: :essential }
+  Rig.on(Chip(window), [thermostat, Entry { name, role, deadline, work_limit }])
+}
+
+pub fn Rig.now(self) -> Int { @micros / micros_per_tick }
+pub fn Rig.is_running(self) -> Bool { @board.chip.is_running }
+
+pub fn Rig.begin(edit self, task: Task) -> Bool {
+  with Board = edit @board { @supervisor.begin(task) }
 }
 
 pub fn Rig.act(edit self, task: Task, act: Act) {
-  with Board = edit @chip {
-    if act is :begin | :both and not @supervisor.begin(task) { return }
-    if act is :check_in | :both { @supervisor.check_in(task) }
+  if act is :begin | :both and not @begin(task) { return }
+  if act is :check_in | :both {
+    with Board = edit @board { @supervisor.check_in(task) }
   }
+}
+
+// One pass of the main loop. The acts are the tasks', in order, and any task that has none is idle.
+pub fn Rig.pass(edit self, acts: [Act], wait: Micros = micros_per_tick) {
+  for index, act in acts { @act(@tasks[index], act) }
+  elapsed = @board.chip.elapsed
+  with Board = edit @board { @supervisor.poll() }
+  if @board.chip.elapsed < elapsed { @last_feed = @now() }
+  @wait(wait)
+}
+
+// Lets time pass while nothing runs, not even the supervisor.
+pub fn Rig.wait(edit self, micros: Micros = micros_per_tick) {
+  @board.pass(micros)
+  @micros += micros
+}
+
+// Nothing more runs until the reset.
+pub fn Rig.freeze(edit self) {
+  while @is_running() { @wait() }
+}
+
+// The task begins some work that never ends, and takes the whole machine with it.
+pub fn Rig.freeze_in(edit self, task: Task) {
+  expect @begin(task)
+  @freeze()
 }
 
 // Runs up to and including this tick's poll, or until a reset.
 pub fn Rig.run(edit self, until: Int, thermostat: fn(Int) -> Act, task: fn(Int) -> Act) {
-  while @chip.is_running and @now <= until {
-    @act(@thermostat, thermostat(@now))
-    @act(@task, task(@now))
-    with Board = edit @chip { @supervisor.poll() }
-    if @chip.elapsed == 0 { @last_feed = @now }
-    @chip.tick()
-    @now += 1
-  }
+  while @is_running() and @now() <= until { @pass([thermostat(@now()), task(@now())]) }
 }
 
 // Runs until a reset, and boots again. Returns the ticks of the last feed and of the reset.
 pub fn Rig.run_out(edit self, thermostat: fn(Int) -> Act, task: fn(Int) -> Act) -> (Int, Int) {
   @run(1_000_000, thermostat, task)
-  expect not @chip.is_running
-  ticks = (@last_feed, @now)
+  expect not @is_running()
+  ticks = (@last_feed, @now())
   @reboot()
   ticks
 }
 
-pub fn Rig.reboot(edit self) {
-  @chip.restart()
-  @supervisor = with Board = edit @chip { Supervisor.boot(@supervisor.roster) }
-  @now = 0
+// Starts the machine again, after a reset or else as if the power had been cut. Nothing has booted.
+pub fn Rig.restart(edit self) {
+  @board.chip.restart()
+  @board.part = 0
+  @micros = 0
   @last_feed = 0
 }
 
+pub fn Rig.boot(edit self) {
+  @supervisor = with Board = edit @board { Supervisor.boot(@supervisor.roster, @supervisor.policy) }
+}
+
+pub fn Rig.reboot(edit self) {
+  @restart()
+  @boot()
+}
+
+// Starts a boot, of whose writes only some arrive before the power is cut.
+pub fn Rig.cut_boot(edit self, take tap: Tap) {
+  @restart()
+  with Board = edit @board, Board = edit tap {
+    _ = Supervisor.boot(@supervisor.roster, @supervisor.policy)
+  }
+}
+
 pub fn Rig.fail_times(edit self, times: Int) {
-  for _ in 0..times { _ = @run_out(idle, idle) }
+  for _ in 0..times {
+    @freeze_in(@thermostat)
+    @reboot()
+  }
 }
 
 pub fn Rig.missing(self) -> List<Text> { @supervisor.roster.names_of(@supervisor.blame.missing) }
