@@ -1,12 +1,9 @@
 // How long a thermostat's deadline may be before a hang cooks the eggs, by README.md's figures.
 
-import ../board { Board }
-import ../chip { Chip }
-import ../support/fine_chip { FineChip, Micros, micros_per_tick }
+import ./rig { Rig }
 import ../heat { Temperature }
 import ../incubator { window }
-import ../roster { Roster }
-import ../watchdog { Supervisor }
+import ../support/fine_chip { Micros, micros_per_tick }
 
 // The hottest that the box can be when a thermostat leaves the heater on, after this many ticks.
 fn heated_for(ticks: Int) -> Temperature {
@@ -20,21 +17,10 @@ fn hundredths(temperature: Temperature) -> Int { (temperature + 5000) / 10_000 }
 // The thermostat checks in on the main loop's first passes, and then stops between two pieces of
 // work. Returns the ticks from its last check-in, or else from the start, to the reset.
 fn ticks_to_reset(deadline: Int, passes: Int = 0, wait: Micros = micros_per_tick) -> Int {
-  var board = FineChip { chip: Chip(window) }, roster = Roster()
-  thermostat = roster.register_with_deadline("thermostat", :essential, deadline, work_limit: 20)
-  var supervisor = with Board = edit board { Supervisor.boot(roster) }
-  var pass = 0
-  while board.chip.is_running {
-    with Board = edit board {
-      if pass < passes and supervisor.begin(thermostat) { supervisor.check_in(thermostat) }
-      supervisor.poll()
-    }
-
-    board.pass(wait)
-    pass += 1
-  }
-
-  ((pass - max(passes - 1, 0)) * wait - board.part).ceil_div(micros_per_tick)
+  var rig = Rig.alone(window, deadline, work_limit: 20)
+  for _ in 0..passes { rig.pass([:both], wait) }
+  while rig.is_running() { rig.pass([:nothing], wait) }
+  (rig.reset_micros() - max(passes - 1, 0) * wait).ceil_div(micros_per_tick)
 }
 
 // The last check-in may come at any point in a round.

@@ -37,6 +37,8 @@ pub data Rig {
   // These count from the latest start. The last feed is in ticks.
   micros: Int = 0,
   last_feed: Int = 0,
+  // How often a task has asked to begin, and been turned away.
+  refusals: Int = 0,
 }
 
 // Starts the chip, and boots firmware with these tasks.
@@ -76,11 +78,25 @@ pub fn Rig.new(
   Rig.on(Chip(window), [thermostat, Entry { name, role, deadline, work_limit }])
 }
 
+// The thermostat is the only task.
+pub fn Rig.alone(window: Window, deadline: Int? = none, work_limit: Int? = none) -> Rig {
+  Rig.on(Chip(window), [Entry { name: "thermostat", role: :essential, deadline, work_limit }])
+}
+
+// The true time of the reset, just after the pass in which it came. That was on a whole tick of the
+// timer.
+pub fn Rig.reset_micros(self) -> Int {
+  expect not @is_running()
+  @micros - @board.part
+}
+
 pub fn Rig.now(self) -> Int { @micros / micros_per_tick }
 pub fn Rig.is_running(self) -> Bool { @board.chip.is_running }
 
 pub fn Rig.begin(edit self, task: Task) -> Bool {
-  with Board = edit @board { @supervisor.begin(task) }
+  may_begin = with Board = edit @board { @supervisor.begin(task) }
+  if not may_begin { @refusals += 1 }
+  may_begin
 }
 
 pub fn Rig.act(edit self, task: Task, act: Act) {
