@@ -66,6 +66,14 @@ test "a broken turner brings safe mode, which only holds the temperature until i
   expect incubator.supervisor.mode() == :normal and incubator.turns == 1
 }
 
+test "a display that's broken for a day costs most of the turns if it freezes, and not if it stalls" {
+  (fault, turns) = each((Fault.freeze(:display), 3), (Fault.stall(:display), 23))
+  var incubator = Incubator()
+  expect incubator.run(hour) == 0
+  before = incubator.turns
+  expect incubator.run(day, fault) == 26 and incubator.turns - before == turns
+}
+
 test "a thermostat that always hangs leaves the heater off" {
   var incubator = warm_incubator()
   expect incubator.run(minute, :freeze(:thermostat)) > 15

@@ -66,6 +66,23 @@ test "all sixteen tasks may have deadlines, from the least to the most, and need
   expect roster.timed == roster.everyone
 }
 
+// Returns the words in which the task is refused.
+fn refusal_of(take roster: Roster, name: Str, deadline: Int, work_limit: Int) -> Text {
+  _ = roster.register_with_deadline(name, :optional, deadline, work_limit) catch e { return "{e}" }
+  "not refused"
+}
+
+test "a refusal names the deadline first, then the work limit, the roster's size and the name" {
+  var roster = Roster()
+  _ = roster.register("task 0", :optional)
+  expect refusal_of(roster, "task 0", 100, 1) == "two tasks have the same name"
+
+  for number in 1..16 { _ = roster.register("task {number}", :optional) }
+  expect refusal_of(roster, "task 0", 0, 0) == "a deadline is from 1 to 4294967295 ticks"
+  expect refusal_of(roster, "task 0", 100, 0) == "a work limit is from 1 tick up to the deadline"
+  expect refusal_of(roster, "task 0", 100, 1) == "a roster holds at most 16 tasks"
+}
+
 // This wouldn't build if `register` could fail in a new way.
 test "firmware with no deadlines has only two refusals to handle" {
   var roster = Roster()

@@ -24,10 +24,13 @@ fn Rig.check_in_until(edit self, tick: Int, jobs: [Job]) {
 
 fn Rig.task_of(self, job: Job) -> Task { @tasks[Int(job)] }
 
-test "a roster with no essential task is refused" with Board = Chip(window) {
+test "a roster with no essential task is refused, and nothing is written"
+    with Board = Chip(window) {
   var roster = Roster()
-  _ = roster.register("show", :optional)
+  for number in 0..each(1, 16) { _ = roster.register("task {number}", :optional) }
   expect Supervisor.boot(roster) fails NoEssentialTask {}
+  expect NoEssentialTask {}.text() == "the roster has no essential task"
+  expect Board.memory == [0, 0, 0]
 }
 
 test "early check-ins wait for the window to open" {
