@@ -12,7 +12,7 @@
 
 must not panic
 
-import ./board { Address, Board, retained_words }
+import ./board { Address, Board, ResetCause, retained_words }
 import ./roster { TaskSet }
 import ./seal { checksum, damaged_byte_changes_checksum, seal }
 
@@ -59,15 +59,39 @@ pub fn load() -> Found {
   decode([Board.load(suspects_address), Board.load(blame_address), Board.load(history_address)])
 }
 
-// The suspects change at every call, so the supervisor keeps their word and flips bits of it.
+// The suspects change at every call, so the supervisor keeps them sealed, and flips bits of that
+// word.
 pub fn seal_suspects(suspects: Blame) -> u64 { seal(suspects_address, suspects.pack()) }
-pub fn save_suspects(word: u64) { Board.store(suspects_address, word) }
+pub fn save_sealed_suspects(word: u64) { Board.store(suspects_address, word) }
 
 pub fn save_blame(blame: Blame) { save(blame_address, blame.pack()) }
 pub fn save_history(history: History) { save(history_address, history.pack()) }
-pub fn save_mark(mark: Mark) { Board.store(history_address, word_of(mark)) }
 
-fn word_of(mark: Mark) -> u64 { mark_words[Int(mark)] }
+// A boot calls either `update` or `start_over`. Each makes this many writes, one of which clears
+// the reset's cause, and the power may be cut between any two of them.
+pub const boot_writes = 5
+
+// Writes over a good record. Until the cause is cleared, the old suspects stay in place, and the
+// next boot would blame them again without counting them again.
+pub fn update(sealed_suspects: u64, blame: Blame, history: History, cause: ResetCause) {
+  save_history(History { ..history, is_counted: cause != :power_on })
+  save_blame(blame)
+  Board.clear_reset_cause()
+  save_history(history)
+  save_sealed_suspects(sealed_suspects)
+}
+
+// Writes a whole new record. Only the last write removes the mark, so no word of the old record is
+// ever part of a good one.
+pub fn start_over(sealed_suspects: u64, blame: Blame, history: History, mark: Mark) {
+  Board.store(history_address, mark.word())
+  save_blame(blame)
+  Board.clear_reset_cause()
+  save_sealed_suspects(sealed_suspects)
+  save_history(history)
+}
+
+fn Mark.word(self) -> u64 { mark_words[Int(self)] }
 
 // No history packs to these, since they have is_counted set and no failures.
 const mark_words = [
@@ -111,7 +135,7 @@ fn without_record(words: [u64; retained_words]) -> Found {
 }
 
 pub fn has_mark(words: [u64; retained_words], mark: Mark) -> Bool {
-  words[history_address] == word_of(mark)
+  words[history_address] == mark.word()
 }
 
 // Whether these words are exactly what saving the record writes.

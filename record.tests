@@ -4,7 +4,7 @@ import ./chip { Chip }
 fn words_of(record: Record) -> [u64; retained_words] {
   var chip = Chip(Window { opens: 1, closes: 1 })
   with Board = edit chip {
-    save_suspects(seal_suspects(record.suspects))
+    save_sealed_suspects(seal_suspects(record.suspects))
     save_blame(record.blame)
     save_history(record.history)
   }
@@ -21,7 +21,7 @@ test "new memory is blank" { expect decode([0, 0, 0]) == :blank }
 test "a record with a mark in it doesn't pass" (record: Record) {
   var words = words_of(record)
   mark = each(Mark.all)
-  words[history_address] = word_of(mark)
+  words[history_address] = mark.word()
   expect decode(words) == match mark {
     :damage => :damaged
     :damage_and_failure => :damaged_after_failure
@@ -81,8 +81,8 @@ test "every way of flipping up to four bits of a word is found" {
 
 test "flipping up to four bits never turns a history into a mark, or a mark into anything else" {
   mark = each(Mark.all)
-  expect histories_near(word_of(mark)) == 0
-  expect Mark.all.all(other => other == mark or (word_of(other) ^ word_of(mark)).count_ones() > 4)
+  expect histories_near(mark.word()) == 0
+  expect Mark.all.all(other => other == mark or (other.word() ^ mark.word()).count_ones() > 4)
 }
 
 test "a word that's stuck at all zeros or all ones is found" (record: Record) {

@@ -55,7 +55,7 @@ pub unique type Supervisor {
   internal readonly deadlines: Deadlines,
   // The record's word of suspects, as it was last stored. A hang may stop the supervisor too, so
   // every call stores it, and doesn't wait until the deadline to note who's missing.
-  internal readonly suspects: u64,
+  internal readonly sealed_suspects: u64,
   // What that word is at the start of a round in which no task is at work.
   all_awaited: u64,
 }
@@ -71,8 +71,8 @@ pub unique type Supervisor {
   // What's kept for speed is never out of date.
   claim @allowed == active_in(@mode(), @roster).difference(@paused)
   claim @routine == untimed(@allowed, @roster).difference(@unheard)
-  claim @suspects == word_of(@waiting, @running)
-  claim @all_awaited == word_of(untimed(@allowed, @roster), TaskSet {})
+  claim @sealed_suspects == seal_suspects_of(@waiting, @running)
+  claim @all_awaited == seal_suspects_of(untimed(@allowed, @roster), TaskSet {})
 
 // With no essential task, safe mode would feed the timer while nothing held the temperature.
 pub data NoEssentialTask {}
@@ -102,7 +102,7 @@ pub fn Supervisor.boot(take roster: Roster, policy: Policy = Policy {}) -> Super
   allowed = active_in(recovery.mode_after(outcome.history.strikes, policy), roster)
   waiting = untimed(allowed, roster)
   deadlines = Deadlines(roster)
-  suspects = word_of(waiting, TaskSet {})
+  sealed_suspects = seal_suspects_of(waiting, TaskSet {})
   supervisor = Supervisor {
     roster,
     policy,
@@ -115,27 +115,14 @@ pub fn Supervisor.boot(take roster: Roster, policy: Policy = Policy {}) -> Super
     waiting,
     allowed,
     deadlines,
-    suspects,
-    all_awaited: suspects,
+    sealed_suspects,
+    all_awaited: sealed_suspects,
   }
 
-  // The power may be cut between any two of these writes.
   if outcome.mark is some(mark) {
-    // Only the last write removes the mark, so no word of the old record is ever part of a good
-    // one.
-    record.save_mark(mark)
-    record.save_blame(outcome.blame)
-    Board.clear_reset_cause()
-    record.save_suspects(suspects)
-    record.save_history(outcome.history)
+    record.start_over(sealed_suspects, outcome.blame, outcome.history, mark)
   } else {
-    // Until the cause is cleared, the old suspects stay in place, and the next boot would blame
-    // them again without counting them again.
-    record.save_history(History { ..outcome.history, is_counted: cause != :power_on })
-    record.save_blame(outcome.blame)
-    Board.clear_reset_cause()
-    record.save_history(outcome.history)
-    record.save_suspects(suspects)
+    record.update(sealed_suspects, outcome.blame, outcome.history, cause)
   }
 
   supervisor
@@ -212,13 +199,13 @@ pub inline fn Supervisor.begin(edit self, task: Task) -> Bool uses Board {
   proof flips_are_right(@waiting, @running, task)
 
   // Most often the task isn't a suspect. If it is, it's taken out of the word before it's put in.
-  if @suspects & u64(task.bit()) != 0 {
-    @suspects ^= if @running.has(task) { task.flips } else { task.missing_flips() }
+  if @sealed_suspects & u64(task.bit()) != 0 {
+    @sealed_suspects ^= if @running.has(task) { task.flips } else { task.missing_flips() }
   }
 
-  @suspects ^= task.flips
+  @sealed_suspects ^= task.flips
   @running.add(task)
-  record.save_suspects(@suspects)
+  record.save_sealed_suspects(@sealed_suspects)
   true
 }
 
@@ -260,14 +247,14 @@ pub inline fn Supervisor.check_in(edit self, task: Task) uses Board {
 
   // Written this way, the test is one that the compiler can drop after a `begin`.
   if @running.bits & task.bit() == task.bit() {
-    @suspects ^= task.flips
+    @sealed_suspects ^= task.flips
   } else if @waiting.has(task) {
-    @suspects ^= task.missing_flips()
+    @sealed_suspects ^= task.missing_flips()
   }
 
   @waiting.remove(task)
   @running.remove(task)
-  record.save_suspects(@suspects)
+  record.save_sealed_suspects(@sealed_suspects)
 }
 
 // Rests an optional task for as long as firmware likes, or until the next boot. Returns true if the
@@ -298,8 +285,8 @@ pub fn Supervisor.pause(edit self, task: Task) -> Bool uses Board {
 
   // If a task with a deadline has run over its work limit, the next poll finds it late again.
   if @roster.timed.has(task) or not @running.has(task) { @waiting.remove(task) }
-  @suspects = word_of(@waiting, @running)
-  record.save_suspects(@suspects)
+  @sealed_suspects = seal_suspects_of(@waiting, @running)
+  record.save_sealed_suspects(@sealed_suspects)
   @deadlines.pause(task)
   var paused = copy @paused
   paused.add(task)
@@ -388,17 +375,17 @@ pub inline fn Supervisor.poll(edit self) uses Board {
   if has_deadlines { @deadlines.feed(@roster, @watched(), elapsed) }
   if @strikes > 0 { @count_healthy(elapsed) }
   @waiting = untimed(@on_duty(), @roster)
-  @suspects = if @running.is_empty() {
+  @sealed_suspects = if @running.is_empty() {
     @all_awaited
   } else {
     hint.cold_path()
-    word_of(@waiting, @running)
+    seal_suspects_of(@waiting, @running)
   }
 
-  prove @suspects == word_of(@waiting, @running)
+  prove @sealed_suspects == seal_suspects_of(@waiting, @running)
   prove @waiting.bits & ~@on_duty().bits == 0
   prove untimed(@waiting, @roster) == @waiting
-  record.save_suspects(@suspects)
+  record.save_sealed_suspects(@sealed_suspects)
 }
 
 inline fn Supervisor.await_late(edit self, elapsed: Ticks) {
@@ -407,8 +394,8 @@ inline fn Supervisor.await_late(edit self, elapsed: Ticks) {
   waiting = @waiting.union(@deadlines.late(@watched(), elapsed))
   if waiting == @waiting { return }
   @waiting = waiting
-  @suspects = word_of(@waiting, @running)
-  record.save_suspects(@suspects)
+  @sealed_suspects = seal_suspects_of(@waiting, @running)
+  record.save_sealed_suspects(@sealed_suspects)
 }
 
 inline fn Supervisor.count_healthy(edit self, ticks: Ticks) {
@@ -445,7 +432,7 @@ inline fn Supervisor.reassign(edit self, strikes: Strikes, paused: TaskSet, unhe
   @unheard = unheard
   @allowed = active_in(recovery.mode_after(@strikes, @policy), @roster).difference(@paused)
   @routine = untimed(@allowed, @roster).difference(@unheard)
-  @all_awaited = word_of(untimed(@allowed, @roster), TaskSet {})
+  @all_awaited = seal_suspects_of(untimed(@allowed, @roster), TaskSet {})
 }
 
 // Whether a feed will show that every task with no deadline that runs has checked in during this
@@ -469,7 +456,7 @@ internal spec fn Supervisor.saved_record(self) -> Record {
   }
 }
 
-fn word_of(waiting: TaskSet, running: TaskSet) -> u64 {
+fn seal_suspects_of(waiting: TaskSet, running: TaskSet) -> u64 {
   record.seal_suspects(Blame { missing: waiting.union(running), running })
 }
 
@@ -481,8 +468,8 @@ internal proof fn resting_task_is_not_awaited(supervisor: Supervisor, task: Task
 
 // Flipping a task's bits gives the word that sealing the new sets would.
 proof fn flips_are_right(waiting: TaskSet, running: TaskSet, task: Task) {
-  spec word = word_of(waiting, running)
-  spec cleared = word_of(without(waiting, task), without(running, task))
+  spec word = seal_suspects_of(waiting, running)
+  spec cleared = seal_suspects_of(without(waiting, task), without(running, task))
 
   claim (word & u64(task.bit()) != 0) == (waiting.has(task) or running.has(task))
   claim cleared
@@ -494,7 +481,8 @@ proof fn flips_are_right(waiting: TaskSet, running: TaskSet, task: Task) {
       word
     }
 
-  claim word_of(waiting, TaskSet { bits: running.bits | task.bit() }) == cleared ^ task.flips
+  claim seal_suspects_of(waiting, TaskSet { bits: running.bits | task.bit() })
+    == cleared ^ task.flips
 }
 
 spec fn without(tasks: TaskSet, task: Task) -> TaskSet {

@@ -1,5 +1,6 @@
 import ./board { Window }
 import ./chip { Chip }
+import ./record { boot_writes }
 import ./tests/rig { Act, Entry, Rig }
 import ./tests/tap { Tap }
 
@@ -132,8 +133,8 @@ test "a full counter stays full" {
 test "a failure is counted once, wherever the power is cut in the two boots after it" {
   var rig = new_rig()
   rig.check_in_until(7, [:heat, :show])
-  rig.cut_boot(Tap.cut_after(each(0..=5)))
-  rig.cut_boot(Tap.cut_after(each(0..=5)))
+  rig.cut_boot(Tap.cut_after(each(0..=boot_writes)))
+  rig.cut_boot(Tap.cut_after(each(0..=boot_writes)))
   rig.reboot()
   expect rig.supervisor.failures == 1 and not rig.supervisor.found_damage
   expect rig.missing() == ["turn"]
@@ -146,14 +147,14 @@ test "a failure is counted once, wherever the power is cut in the two boots afte
 test "a boot that the watchdog stops keeps the blame, and is a failure only at its last write" {
   var rig = new_rig()
   rig.freeze_in(rig.task_of(:turn))
-  writes = each(0..5)
+  writes = each(0..boot_writes)
   rig.cut_boot(Tap.cut_after(writes))
   rig.restart()
   rig.freeze()
 
   rig.reboot()
   expect rig.running() == ["turn"] and not rig.supervisor.found_damage
-  expect rig.supervisor.failures == if writes == 4 { 2 } else { 1 }
+  expect rig.supervisor.failures == if writes == boot_writes - 1 { 2 } else { 1 }
 }
 
 test "power cuts in the boots that find damage lose neither the damage nor the failure" {
@@ -161,20 +162,20 @@ test "power cuts in the boots that find damage lose neither the damage nor the f
   rig.fail_times(1)
   rig.check_in_until(7, [:heat, :show])
   rig.board.chip.damage(each(0..3), 1)
-  cuts = [each(0..=5), each(0..=5)]
+  cuts = [each(0..=boot_writes), each(0..=boot_writes)]
   for writes in cuts { rig.cut_boot(Tap.cut_after(writes)) }
 
   rig.reboot()
   expect rig.supervisor.failures == 1 and rig.missing() == ["heat", "turn", "show"]
   expect rig.supervisor.mode() == :safe
-  expect rig.supervisor.found_damage == not cuts.has(5)
+  expect rig.supervisor.found_damage == not cuts.has(boot_writes)
 }
 
 test "a power cut in the boot that finds damage revives none of the record, and adds no failure" {
   var rig = new_rig()
   rig.fail_times(2)
   rig.board.chip.damage(each(0..3), 1)
-  rig.cut_boot(Tap.cut_after(each(0..5)))
+  rig.cut_boot(Tap.cut_after(each(0..boot_writes)))
   rig.reboot()
   expect rig.supervisor.found_damage and rig.supervisor.mode() == :safe
   expect rig.supervisor.failures == 0 and rig.supervisor.blame == Blame {}
@@ -183,8 +184,8 @@ test "a power cut in the boot that finds damage revives none of the record, and 
 test "a power cut in the very first boot isn't taken for damage" {
   var rig = new_rig()
   rig.board.chip = Chip(window)
-  rig.cut_boot(Tap.cut_after(each(0..=5)))
-  rig.cut_boot(Tap.cut_after(each(0..=5)))
+  rig.cut_boot(Tap.cut_after(each(0..=boot_writes)))
+  rig.cut_boot(Tap.cut_after(each(0..=boot_writes)))
   rig.reboot()
   expect not rig.supervisor.found_damage and rig.supervisor.mode() == :normal
   expect rig.supervisor.failures == 0 and rig.supervisor.blame == Blame {}

@@ -35,7 +35,7 @@ fn try_boot(edit chip: Chip, roster: Roster, policy: Policy, writes: Size) -> Bo
   spec before = next_outcome(old chip, roster, policy)
 
   claim fails == roster.essential.is_empty()
-  claim if succeeds { result == (writes >= 5) }
+  claim if succeeds { result == (writes >= record.boot_writes) }
   claim if succeeds { is_kept(before, next_outcome(chip, roster, policy), result) }
   claim if succeeds and not result and suspects_in(old chip) is some(suspects) {
     suspects_in(chip) == suspects
@@ -55,7 +55,7 @@ fn try_boots(edit chip: Chip, roster: Roster, policy: Policy, cuts: [Size]) -> B
   spec before = next_outcome(old chip, roster, policy)
 
   claim succeeds and is_kept(before, next_outcome(chip, roster, policy), result)
-  claim if succeeds { result == cuts.any(writes => writes >= 5) }
+  claim if succeeds { result == cuts.any(writes => writes >= record.boot_writes) }
 
   var has_finished = false
   for writes in cuts {
@@ -97,7 +97,7 @@ spec fn suspects_in(chip: Chip) -> Blame? {
 }
 
 // A boot that ends before its last write, by a watchdog reset or else by a power cut.
-pub data Stop { writes: Size, is_reset: Bool } where writes < 5
+pub data Stop { writes: Size, is_reset: Bool } where writes < record.boot_writes
 
 fn resets_in(stops: [Stop]) -> Int { stops.count(stop => stop.is_reset) }
 

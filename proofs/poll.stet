@@ -26,12 +26,12 @@ fn poll(edit supervisor: Supervisor, edit chip: Chip) {
   prove supervisor.waiting.union(late).difference(timed) == supervisor.waiting.difference(timed)
 
   spec was_saved = chip.is_running and is_saved(supervisor, chip)
-  prove if was_saved { chip.memory[0] == supervisor.suspects }
+  prove if was_saved { chip.memory[0] == supervisor.sealed_suspects }
   with Board = edit chip { supervisor.poll() }
 
   // The record is taken a word at a time: the blame, the suspects and the history.
   prove chip.memory[1] == old chip.memory[1]
-  prove if was_saved { chip.memory[0] == supervisor.suspects }
+  prove if was_saved { chip.memory[0] == supervisor.sealed_suspects }
   prove if supervisor.strikes == old supervisor.strikes { chip.memory[2] == old chip.memory[2] }
   spec history = supervisor.saved_record().history
   prove if supervisor.strikes != old supervisor.strikes and was_saved {

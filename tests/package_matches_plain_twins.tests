@@ -162,7 +162,7 @@ fn compare(setup: Setup, timings: [Timing?], steps: [Step]) {
 test "a boot makes the same of any record as the plain one" (saved: Record, limit: Few) {
   var chip = Chip(Window { opens: 1, closes: 1 })
   with Board = edit chip {
-    record.save_suspects(record.seal_suspects(saved.suspects))
+    record.save_sealed_suspects(record.seal_suspects(saved.suspects))
     record.save_blame(saved.blame)
     record.save_history(saved.history)
   }
