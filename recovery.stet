@@ -12,7 +12,7 @@ pub data Policy {
   // This many failures, with no healthy stretch between them, bring the machine up in safe mode.
   strike_limit: Strikes = 3,
   // How long the timer has to be fed without a break. The default is an hour of 50 ms ticks. A
-  // stretch lasts longer if a task that runs has yet to check in.
+  // stretch lasts longer if a task on duty has yet to check in.
   healthy_stretch: Ticks = 72_000,
 } where strike_limit >= 1
 

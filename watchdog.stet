@@ -1,8 +1,11 @@
 // A supervisor that feeds a windowed watchdog only when every task has checked in.
 //
-// A *round* runs from one feed to the next. Each task has to check in at least once in every round,
-// unless it has a deadline. Then it holds up the feed only while it's late. A task that's paused,
-// or optional in safe mode, *rests*, and needn't check in.
+// A *round* runs from one feed to the next. Each task that's on duty has to check in at least once
+// in every round, unless it has a deadline. Then it holds up the feed only while it's late.
+//
+// - A task is *active* if it may begin new work: the mode allows it, and it isn't paused.
+// - It's *at work* from its `begin` to its `check_in`. The set of those is called `running`.
+// - It's *on duty* if it's active or at work. Otherwise it *rests*, and needn't check in.
 
 pub module
 
@@ -47,17 +50,11 @@ pub unique type Supervisor {
   pub readonly running: TaskSet = TaskSet {},
   // The tasks that firmware has paused since the boot, and not resumed.
   pub readonly paused: TaskSet = TaskSet {},
-  // The tasks that may begin new work.
-  allowed: TaskSet,
-  // Those of them that have no deadline, and aren't unheard. One test of this keeps them clear of
-  // every rarer case.
-  internal readonly routine: TaskSet = TaskSet {},
   internal readonly deadlines: Deadlines,
   // The record's word of suspects, as it was last stored. A hang may stop the supervisor too, so
   // every call stores it, and doesn't wait until the deadline to note who's missing.
   internal readonly sealed_suspects: u64,
-  // What that word is at the start of a round in which no task is at work.
-  all_awaited: u64,
+  internal readonly cache: Cache,
 }
   claim not @roster.essential.is_empty()
   // An essential task is never paused.
@@ -66,13 +63,33 @@ pub unique type Supervisor {
   // It never waits for a task that it doesn't let begin, except to finish work that's under way.
   claim @waiting.bits & ~@on_duty().bits == 0
 
-  claim (@running.bits | @unheard.bits) & ~active_in(@mode(), @roster).bits == 0
+  // Safe mode leaves no optional task at work, or holding up the healthy stretch.
+  claim (@running.bits | @unheard.bits) & ~tasks_in(@mode(), @roster).bits == 0
 
   // What's kept for speed is never out of date.
-  claim @allowed == active_in(@mode(), @roster).difference(@paused)
-  claim @routine == untimed(@allowed, @roster).difference(@unheard)
+  claim @cache == Cache(@roster, @mode(), @paused, @unheard)
   claim @sealed_suspects == seal_suspects_of(@waiting, @running)
-  claim @all_awaited == seal_suspects_of(untimed(@allowed, @roster), TaskSet {})
+
+// What follows from the mode and from who's paused or unheard. Those seldom change, so this is kept
+// for the calls that come on every tick.
+internal data Cache {
+  active: TaskSet,
+  // The active tasks that have no deadline, and aren't unheard. One test of this keeps them clear
+  // of every rarer case.
+  routine: TaskSet,
+  // The sealed suspects at the start of a round in which no task is at work.
+  sealed_new_round: u64,
+}
+
+inline fn Cache.new(roster: Roster, mode: Mode, paused: TaskSet, unheard: TaskSet) -> Cache {
+  active = tasks_in(mode, roster).difference(paused)
+  awaited = untimed(active, roster)
+  Cache {
+    active,
+    routine: awaited.difference(unheard),
+    sealed_new_round: seal_suspects_of(awaited, TaskSet {}),
+  }
+}
 
 // With no essential task, safe mode would feed the timer while nothing held the temperature.
 pub data NoEssentialTask {}
@@ -99,10 +116,12 @@ pub fn Supervisor.boot(take roster: Roster, policy: Policy = Policy {}) -> Super
   cause = Board.reset_cause()
   found = record.load()
   outcome = recovery.recover(found, cause, roster.everyone, policy)
-  allowed = active_in(recovery.mode_after(outcome.history.strikes, policy), roster)
-  waiting = untimed(allowed, roster)
+  mode = recovery.mode_after(outcome.history.strikes, policy)
+  unheard = tasks_in(mode, roster)
+  cache = Cache(roster, mode, TaskSet {}, unheard)
+  waiting = untimed(cache.active, roster)
+  sealed_suspects = cache.sealed_new_round
   deadlines = Deadlines(roster)
-  sealed_suspects = seal_suspects_of(waiting, TaskSet {})
   supervisor = Supervisor {
     roster,
     policy,
@@ -111,12 +130,11 @@ pub fn Supervisor.boot(take roster: Roster, policy: Policy = Policy {}) -> Super
     blame: outcome.blame,
     failures: outcome.history.failures,
     strikes: outcome.history.strikes,
-    unheard: allowed,
+    unheard,
     waiting,
-    allowed,
     deadlines,
     sealed_suspects,
-    all_awaited: sealed_suspects,
+    cache,
   }
 
   if outcome.mark is some(mark) {
@@ -134,25 +152,12 @@ pub fn Supervisor.mode(self) -> Mode {
   recovery.mode_after(@strikes, @policy)
 }
 
-// The tasks that may begin new work: those that run in the current mode, and aren't paused.
-pub fn Supervisor.active(self) -> TaskSet { @allowed }
+// The tasks that may begin new work: those that the current mode allows, and that aren't paused.
+pub fn Supervisor.active(self) -> TaskSet { @cache.active }
 
 // The tasks that have to check in. One that was paused while at work may yet hang, so it rests only
 // once it has finished.
-internal fn Supervisor.on_duty(self) -> TaskSet { @allowed.union(@running) }
-
-fn active_in(mode: Mode, roster: Roster) -> TaskSet {
-  match mode {
-    :normal => roster.everyone
-    :safe => roster.essential
-  }
-}
-
-// Those of the tasks that have to check in during every round.
-fn untimed(tasks: TaskSet, roster: Roster) -> TaskSet { tasks.difference(roster.timed) }
-
-// The tasks that can be late. A resting one never is.
-fn Supervisor.watched(self) -> TaskSet { @on_duty().intersection(@roster.timed) }
+internal fn Supervisor.on_duty(self) -> TaskSet { @active().union(@running) }
 
 // Call this before each piece of a task's work, and `check_in` after it. A task that hangs in
 // between is then named even if it had already checked in during this round. It returns false if
@@ -162,7 +167,7 @@ fn Supervisor.watched(self) -> TaskSet { @on_duty().intersection(@roster.timed) 
 // same piece of work, and it gets no more time for it.
 pub inline fn Supervisor.begin(edit self, task: Task) -> Bool uses Board {
   // The first test implies the second. It's there to be shared with the one below.
-  require @routine.has(task) or @roster.everyone.has(task)
+  require @cache.routine.has(task) or @roster.everyone.has(task)
 
   claim Board.feed never called
   claim @waiting == old @waiting
@@ -181,14 +186,11 @@ pub inline fn Supervisor.begin(edit self, task: Task) -> Bool uses Board {
     @running.has(other) == ((result and other == task) or (old @running).has(other))
   }
 
-  // Nothing but safe mode or a pause keeps a task from its work.
-  claim result or @mode() == :safe or @paused.has(task)
-
   // A task that's turned away owes no check-in, so it can stop without causing a reset.
   claim result or not (@running.has(task) or @waiting.has(task))
 
-  prove if @routine.has(task) { @allowed.has(task) and not @roster.timed.has(task) }
-  if not @routine.has(task) {
+  prove if @cache.routine.has(task) { @active().has(task) and not @roster.timed.has(task) }
+  if not @cache.routine.has(task) {
     hint.cold_path()
     if not @on_duty().has(task) { return false }
     if @roster.timed.has(task) {
@@ -210,7 +212,7 @@ pub inline fn Supervisor.begin(edit self, task: Task) -> Bool uses Board {
 }
 
 pub inline fn Supervisor.check_in(edit self, task: Task) uses Board {
-  require @routine.has(task) or @roster.everyone.has(task)
+  require @cache.routine.has(task) or @roster.everyone.has(task)
 
   claim Board.feed never called
   claim every other: Task {
@@ -222,14 +224,16 @@ pub inline fn Supervisor.check_in(edit self, task: Task) uses Board {
   }
 
   claim if (old self).awaits_unheard() { @awaits_unheard() }
-  claim if (old @routine).has(task) {
-    @unheard == old @unheard and @routine == old @routine and identical(@deadlines, old @deadlines)
+  claim if (old @cache.routine).has(task) {
+    @unheard == old @unheard
+      and @cache.routine == old @cache.routine
+      and identical(@deadlines, old @deadlines)
   }
 
   // In normal mode, no task checks in that the supervisor wouldn't miss, unless it's paused.
   claim @active().has(task) or @mode() == :safe or @paused.has(task)
 
-  if not @routine.has(task) {
+  if not @cache.routine.has(task) {
     hint.cold_path()
     if @roster.timed.has(task) { @deadlines.restart(@roster, task, Board.elapsed_ticks()) }
 
@@ -237,7 +241,7 @@ pub inline fn Supervisor.check_in(edit self, task: Task) uses Board {
     if @unheard.has(task) and @on_duty().has(task) {
       hint.cold_path()
       @unheard.remove(task)
-      @routine = untimed(@allowed, @roster).difference(@unheard)
+      @cache.routine = untimed(@cache.active, @roster).difference(@unheard)
     }
   }
 
@@ -284,13 +288,14 @@ pub fn Supervisor.pause(edit self, task: Task) -> Bool uses Board {
   if @paused.has(task) { return true }
 
   // If a task with a deadline has run over its work limit, the next poll finds it late again.
-  if @roster.timed.has(task) or not @running.has(task) { @waiting.remove(task) }
-  @sealed_suspects = seal_suspects_of(@waiting, @running)
-  record.save_sealed_suspects(@sealed_suspects)
+  var waiting = copy @waiting
+  if @roster.timed.has(task) or not @running.has(task) { waiting.remove(task) }
+  @set_waiting(waiting)
   @deadlines.pause(task)
-  var paused = copy @paused
-  paused.add(task)
-  @reassign(@strikes, paused, @unheard)
+
+  mode = @mode()
+  @paused.add(task)
+  @cache = Cache(@roster, mode, @paused, @unheard)
   true
 }
 
@@ -308,9 +313,9 @@ pub fn Supervisor.resume(edit self, task: Task) uses Board {
   claim @waiting == old @waiting and @running == old @running
 
   if not @paused.has(task) { return }
-  var paused = copy @paused
-  paused.remove(task)
-  @reassign(@strikes, paused, @unheard)
+  mode = @mode()
+  @paused.remove(task)
+  @cache = Cache(@roster, mode, @paused, @unheard)
 
   // Work that's under way gets no more time, or pausing and resuming could hide a hang for ever.
   if not @running.has(task) { @deadlines.restart(@roster, task, Board.elapsed_ticks()) }
@@ -329,10 +334,12 @@ pub inline fn Supervisor.poll(edit self) uses Board {
     every task: Task { not (old @waiting).has(task) }
   }
 
-  // No task that runs is past its deadline or its work limit.
+  // No task on duty is past its deadline or its work limit.
   claim before Board.feed() {
     last Board.elapsed_ticks() returned elapsed and every task: Task {
-      if (old self).watched().has(task) { elapsed <= (old @deadlines).due[task.index] }
+      if timed((old self).on_duty(), old @roster).has(task) {
+        elapsed <= (old @deadlines).due[task.index]
+      }
     }
   }
 
@@ -347,10 +354,10 @@ pub inline fn Supervisor.poll(edit self) uses Board {
   claim if (old self).awaits_unheard() { @awaits_unheard() }
 
   // A poll may end safe mode, but never rests a task.
-  claim (old @allowed).bits & ~@allowed.bits == 0
+  claim (old self).active().bits & ~@active().bits == 0
   claim (old @unheard).bits & ~@unheard.bits == 0
 
-  // Nothing is forgiven until every task that runs has checked in.
+  // Nothing is forgiven until every task on duty has checked in.
   claim if not (old @unheard).intersection((old self).on_duty()).is_empty() {
     @strikes == old @strikes
   }
@@ -372,11 +379,14 @@ pub inline fn Supervisor.poll(edit self) uses Board {
   if elapsed == 0 { return }
 
   Board.feed()
-  if has_deadlines { @deadlines.feed(@roster, @watched(), elapsed) }
+  if has_deadlines {
+    @deadlines.feed(@roster, timed(@on_duty(), @roster), elapsed)
+  }
+
   if @strikes > 0 { @count_healthy(elapsed) }
   @waiting = untimed(@on_duty(), @roster)
   @sealed_suspects = if @running.is_empty() {
-    @all_awaited
+    @cache.sealed_new_round
   } else {
     hint.cold_path()
     seal_suspects_of(@waiting, @running)
@@ -391,15 +401,21 @@ pub inline fn Supervisor.poll(edit self) uses Board {
 inline fn Supervisor.await_late(edit self, elapsed: Ticks) {
   claim untimed(@waiting, @roster) == untimed(old @waiting, @roster)
 
-  waiting = @waiting.union(@deadlines.late(@watched(), elapsed))
-  if waiting == @waiting { return }
+  waiting = @waiting.union(@deadlines.late(timed(@on_duty(), @roster), elapsed))
+  if waiting != @waiting { @set_waiting(waiting) }
+}
+
+// Changes who's awaited, and brings the record up to date.
+inline fn Supervisor.set_waiting(edit self, waiting: TaskSet) {
+  proved require waiting.bits & ~@on_duty().bits == 0
+
   @waiting = waiting
   @sealed_suspects = seal_suspects_of(@waiting, @running)
   record.save_sealed_suspects(@sealed_suspects)
 }
 
 inline fn Supervisor.count_healthy(edit self, ticks: Ticks) {
-  claim (old @allowed).bits & ~@allowed.bits == 0
+  claim (old self).active().bits & ~@active().bits == 0
   claim (old @unheard).bits & ~@unheard.bits == 0
 
   total = Int(@healthy_ticks) + Int(ticks)
@@ -409,34 +425,31 @@ inline fn Supervisor.count_healthy(edit self, ticks: Ticks) {
   }
 
   @healthy_ticks = 0
-  strikes = recovery.forgive(@strikes, @policy)
-  prove active_in(recovery.mode_after(strikes, @policy), @roster) == @roster.everyone
-  prove (@allowed.bits | @running.bits | @unheard.bits) & ~@roster.everyone.bits == 0
-  prove @allowed.bits & @paused.bits == 0
-  @reassign(strikes, @paused, unheard: @roster.everyone)
+  @strikes = recovery.forgive(@strikes, @policy)
+  @unheard = @roster.everyone
+  @cache = Cache(@roster, :normal, @paused, @unheard)
   record.save_history(History { failures: @failures, strikes: @strikes })
 }
 
-// Changes the mode or who's paused, along with everything that's worked out from them.
-inline fn Supervisor.reassign(edit self, strikes: Strikes, paused: TaskSet, unheard: TaskSet) {
-  spec tasks = active_in(recovery.mode_after(strikes, old @policy), old @roster)
-
-  proved require paused.bits & @roster.essential.bits == 0
-  proved require (@running.bits | unheard.bits) & ~tasks.bits == 0
-  proved require @waiting.bits & ~((tasks.bits & ~paused.bits) | @running.bits) == 0
-
-  claim @strikes == strikes and @paused == paused and @unheard == unheard
-
-  @strikes = strikes
-  @paused = paused
-  @unheard = unheard
-  @allowed = active_in(recovery.mode_after(@strikes, @policy), @roster).difference(@paused)
-  @routine = untimed(@allowed, @roster).difference(@unheard)
-  @all_awaited = seal_suspects_of(untimed(@allowed, @roster), TaskSet {})
+// The tasks that a mode allows, paused or not.
+fn tasks_in(mode: Mode, roster: Roster) -> TaskSet {
+  match mode {
+    :normal => roster.everyone
+    :safe => roster.essential
+  }
 }
 
-// Whether a feed will show that every task with no deadline that runs has checked in during this
-// stretch. Only `resume` can make it false.
+// Those of the tasks that have deadlines, and those that have to check in during every round
+// instead.
+fn timed(tasks: TaskSet, roster: Roster) -> TaskSet { tasks.intersection(roster.timed) }
+fn untimed(tasks: TaskSet, roster: Roster) -> TaskSet { tasks.difference(roster.timed) }
+
+fn seal_suspects_of(waiting: TaskSet, running: TaskSet) -> u64 {
+  record.seal_suspects(Blame { missing: waiting.union(running), running })
+}
+
+// Whether a feed will show that every task that's on duty and has no deadline has checked in during
+// this stretch. Only `resume` can make it false.
 internal spec fn Supervisor.awaits_unheard(self) -> Bool {
   every task: Task {
     if @unheard.has(task) and @on_duty().has(task) { @waiting.has(task) or @roster.timed.has(task) }
@@ -454,10 +467,6 @@ internal spec fn Supervisor.saved_record(self) -> Record {
     blame: @blame,
     history: History { failures: @failures, strikes: @strikes },
   }
-}
-
-fn seal_suspects_of(waiting: TaskSet, running: TaskSet) -> u64 {
-  record.seal_suspects(Blame { missing: waiting.union(running), running })
 }
 
 internal proof fn resting_task_is_not_awaited(supervisor: Supervisor, task: Task) {

@@ -130,7 +130,7 @@ pub fn power_cut_changes_nothing(
     and not second.found_damage
 }
 
-// However long its deadline, nothing is forgiven while a task that runs has never checked in, even
+// However long its deadline, nothing is forgiven while a task on duty has never checked in, even
 // if it was paused for a time.
 pub fn silent_task_is_never_forgiven(
   edit chip: Chip,
@@ -148,9 +148,9 @@ pub fn silent_task_is_never_forgiven(
   for step in steps {
     invariant first.unheard.has(silent)
 
-    (runs, strikes) = (first.active().has(silent) or first.running.has(silent), first.strikes)
+    (is_on_duty, strikes) = (first.active().has(silent) or first.running.has(silent), first.strikes)
     take_step(edit first, edit chip, step)
-    if runs and first.strikes != strikes { return false }
+    if is_on_duty and first.strikes != strikes { return false }
   }
 
   true

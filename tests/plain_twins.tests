@@ -129,9 +129,9 @@ pub fn PlainSupervisor.active(self) -> TaskSet {
   TaskSet { bits: in_mode.bits & ~@paused.bits }
 }
 
-fn PlainSupervisor.runs(self) -> TaskSet { TaskSet { bits: @active().bits | @running.bits } }
+fn PlainSupervisor.on_duty(self) -> TaskSet { TaskSet { bits: @active().bits | @running.bits } }
 
-fn PlainSupervisor.start_round(edit self) { @waiting.bits = @runs().bits & ~@roster.timed.bits }
+fn PlainSupervisor.start_round(edit self) { @waiting.bits = @on_duty().bits & ~@roster.timed.bits }
 fn PlainSupervisor.now(self) -> Int { @last_feed + Board.elapsed_ticks() }
 
 fn PlainSupervisor.is_late(self, index: Int) -> Bool {
@@ -153,7 +153,7 @@ pub fn PlainSupervisor.begin(edit self, task: Task) -> Bool {
 }
 
 pub fn PlainSupervisor.check_in(edit self, task: Task) {
-  @heard.bits |= bit_of(task) & @runs().bits
+  @heard.bits |= bit_of(task) & @on_duty().bits
   @waiting.bits &= ~bit_of(task)
   @running.bits &= ~bit_of(task)
   @silent_since[task.index] = @now()
@@ -199,7 +199,7 @@ pub fn PlainSupervisor.poll(edit self) {
 
 fn PlainSupervisor.count_healthy(edit self, ticks: Ticks) {
   @healthy_ticks += ticks
-  if @healthy_ticks < @policy.healthy_stretch or @runs().bits & ~@heard.bits != 0 { return }
+  if @healthy_ticks < @policy.healthy_stretch or @on_duty().bits & ~@heard.bits != 0 { return }
   for index in 0..16 {
     if not has(@active(), index) { @silent_since[index] = @last_feed }
   }

@@ -43,12 +43,12 @@ type Model {
 }
 
 fn Model.may_begin(self, job: Job) -> Bool { job == :heat or not (@is_safe or @paused.has(job)) }
-fn Model.runs(self, job: Job) -> Bool { @may_begin(job) or @is_at_work(job) }
+fn Model.is_on_duty(self, job: Job) -> Bool { @may_begin(job) or @is_at_work(job) }
 fn Model.is_at_work(self, job: Job) -> Bool { @at_work_since[Int(job)] is not none }
 
 fn Model.is_late(self, job: Job) -> Bool {
   timing = @timings[Int(job)] else return false
-  if not @runs(job) { return false }
+  if not @is_on_duty(job) { return false }
   (not @paused.has(job) and @now - @silent_since[Int(job)] > timing.deadline)
     or (@at_work_since[Int(job)] is some(began)
       and @now - began > (timing.work_limit else timing.deadline))
@@ -56,7 +56,7 @@ fn Model.is_late(self, job: Job) -> Bool {
 
 fn Model.awaits(self, job: Job) -> Bool {
   if @timings[Int(job)] is not none { return @found_late.has(job) }
-  @runs(job) and not @checked_in.has(job) and not @excused.has(job)
+  @is_on_duty(job) and not @checked_in.has(job) and not @excused.has(job)
 }
 
 fn Model.begin(edit self, job: Job) {
@@ -64,7 +64,7 @@ fn Model.begin(edit self, job: Job) {
 }
 
 fn Model.check_in(edit self, job: Job) {
-  if not @runs(job) { return }
+  if not @is_on_duty(job) { return }
   @checked_in.add(job)
   @heard.add(job)
   _ = @found_late.swap_remove(job)
@@ -80,7 +80,7 @@ fn Model.pause(edit self, job: Job) {
 
 fn Model.resume(edit self, job: Job) {
   if not @paused.has(job) { return }
-  if not @runs(job) { @excused.add(job) }
+  if not @is_on_duty(job) { @excused.add(job) }
   _ = @paused.swap_remove(job)
   @silent_since[Int(job)] = @now
 }
@@ -92,9 +92,9 @@ fn Model.poll(edit self) {
   @elapsed = 0
   @checked_in = Set()
   @excused = Set()
-  if @healthy >= healthy_stretch and Job.all.all(job => @heard.has(job) or not @runs(job)) {
+  if @healthy >= healthy_stretch and Job.all.all(job => @heard.has(job) or not @is_on_duty(job)) {
     for job in Job.all {
-      if not @runs(job) { @silent_since[Int(job)] = @now }
+      if not @is_on_duty(job) { @silent_since[Int(job)] = @now }
     }
 
     @heard = Set()
