@@ -22,7 +22,7 @@ pub type Task {
 
 pub Task is Equal
 
-fn Task.at(index: Int) -> Task {
+internal fn Task.at(index: Int) -> Task {
   require 0 <= index < max_tasks
 
   Task { index, flips: flips_of(index) ^ flips_of(max_tasks + index) }

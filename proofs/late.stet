@@ -133,8 +133,11 @@ spec fn may_excuse(step: Step, task: Task, is_at_work: Bool) -> Bool {
 
 // The last reading at which the task's work, or else the task, can be in time.
 spec fn due_of(supervisor: Supervisor, task: Task, is_at_work: Bool) -> Int {
-  supervisor.deadlines.due[task.index]
-    + if is_at_work { supervisor.deadlines.spare[task.index] } else { 0 }
+  if is_at_work {
+    supervisor.deadlines.work_end(task)
+  } else {
+    supervisor.deadlines.due[task.index]
+  }
 }
 
 // A feed brings the task's due time nearer by the timer's reading, and loses no more time than
@@ -151,7 +154,7 @@ fn poll_finely(edit supervisor: Supervisor, edit board: FineChip, task: Task) {
     or (elapsed > 0 and board.chip.elapsed == 0 and board.part == 0)
   claim supervisor.deadlines.due[task.index]
     == if board.chip.elapsed == elapsed { due } else { due - elapsed }
-  claim supervisor.deadlines.spare == old supervisor.deadlines.spare
+  claim supervisor.deadlines.gap_to_work_end == old supervisor.deadlines.gap_to_work_end
   claim supervisor.running == old supervisor.running
   claim if (old supervisor).active().has(task) { supervisor.active().has(task) }
 
