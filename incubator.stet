@@ -4,7 +4,7 @@ pub module
 
 must only panic explicitly
 
-part proofs/healthy, proofs/short_path
+part incubator/proof_terms, incubator/short_path, incubator/short_path_proof
 
 import ./board { Board, Ticks, Window }
 import ./chip { Chip }
@@ -32,20 +32,6 @@ const cycle = 40
 
 expect Job.all.all(job => job.period % slot == 0 and cycle % job.period == 0)
 
-// For each tick of the cycle, how many ticks lie between it and each job's next run.
-const gaps = all_gaps()
-
-fn all_gaps() -> [[u8; 3]; cycle] {
-  var all = [[u8(0); 3]; cycle]
-  for phase in 0..cycle {
-    for job in Job.all {
-      all[phase][Int(job)] = u8(job.period - 1 - phase % job.period)
-    }
-  }
-
-  all
-}
-
 // While a fault lasts, its job hangs whenever it runs, and stays hung until a reset. A stall stops
 // only that job. A freeze stops the other jobs and the supervisor too.
 pub type Fault = stall(Job) | freeze(Job)
@@ -56,43 +42,6 @@ type Volatile {
   is_frozen: Bool = false,
   is_stalled: [Bool; 3] = [false; 3],
 }
-
-// Most ticks are *quiet*: any job that's due has already checked in during this round and has
-// nothing new to do, so the supervisor, the record and the heater would all stay as they are. This
-// is a run of such ticks. Its times are readings of the chip's timer.
-type Quiet {
-  until: Ticks where it <= window.closes = 0,
-  // The display is the exception, since it always has a new temperature to show.
-  next_display: Ticks = 0,
-  trend: Trend = Trend {},
-}
-
-// Why each tick that's left in the run is quiet.
-spec fn Quiet.is_sound(
-  self,
-  now: Int,
-  elapsed: Ticks,
-  supervisor: Supervisor,
-  temperature: Temperature,
-  is_heater_on: Bool,
-) -> Bool {
-  left = Int(@until) - Int(elapsed)
-  waiting = supervisor.waiting
-  furthest = temperature + left * @trend.change
-  is_thermostat_idle = not waiting.has(task_of(:thermostat))
-    and if is_heater_on { furthest < heat.rest_from } else { furthest >= heat.heat_below }
-  is_display_on = supervisor.active().has(task_of(:display))
-
-  supervisor.running.is_empty()
-    and (not waiting.is_empty() or @until <= window.opens)
-    and (left <= gap_to(:thermostat, now) or is_thermostat_idle)
-    and left <= gap_to(:turner, now)
-    and (left <= gap_to(:display, now) or not waiting.has(task_of(:display)))
-    and Int(@next_display)
-      == if is_display_on { elapsed + gap_to(:display, now) } else { Int(@until) }
-}
-
-spec fn gap_to(job: Job, now: Int) -> Int { job.period - 1 - now % job.period }
 
 pub type Incubator {
   pub readonly chip: Chip,
@@ -212,22 +161,7 @@ pub inline fn Incubator.tick(edit self, fault: Fault? = none) -> Bool {
   }
 
   if @chip.elapsed >= @quiet.until or fault is not none { return @full_tick(fault) }
-
-  @now += 1
-  if @chip.elapsed == @quiet.next_display {
-    @displayed = @temperature
-    @quiet.next_display = @chip.elapsed + u32(Job.display.period)
-  }
-
-  next = @temperature + @quiet.trend.change
-  if @quiet.trend.covers(next) {
-    @temperature = next
-  } else {
-    @temperature = heat.after_tick(@temperature, @volatile.is_heater_on)
-    @quiet.trend = heat.trend_at(@temperature, @volatile.is_heater_on)
-  }
-
-  @chip.tick_in_time()
+  @quiet_tick()
   false
 }
 
@@ -333,44 +267,6 @@ inline fn Incubator.pass_time(edit self) -> Bool {
   @volatile = Volatile {}
   @supervisor = boot(edit @chip)
   true
-}
-
-// The quiet ticks that come next, if no job has hung.
-inline fn Incubator.quiet_ahead(self) -> Quiet {
-  proved require @supervisor.running.is_empty()
-
-  claim result.trend == heat.trend_at(@temperature, @volatile.is_heater_on)
-  claim if @chip.elapsed < result.until {
-    result.is_sound(@now, @chip.elapsed, @supervisor, @temperature, @volatile.is_heater_on)
-  }
-
-  gap = gaps[@now % cycle]
-  waiting = @supervisor.waiting
-  trend = heat.trend_at(@temperature, @volatile.is_heater_on)
-
-  // The turner runs so seldom that it always gets a full tick.
-  var ticks = gap[Int(Job.turner)]
-  if waiting.has(task_of(:display)) { ticks = min(ticks, gap[Int(Job.display)]) }
-  spec horizon = ticks
-  if waiting.has(task_of(:thermostat))
-      or trend.may_switch(@temperature, @volatile.is_heater_on, ticks) {
-    ticks = min(ticks, gap[Int(Job.thermostat)])
-  }
-
-  // The poll's next feed ends the run, and so would a reset.
-  until = min(@chip.elapsed + ticks, if waiting.is_empty() { window.opens } else { window.closes })
-  proof if @chip.elapsed < until {
-    heat.fewer_ticks_switch_less(
-      @temperature,
-      @volatile.is_heater_on,
-      horizon,
-      u8(until - @chip.elapsed),
-    )
-  }
-
-  is_display_on = @supervisor.active().has(task_of(:display))
-  next_display = if is_display_on { @chip.elapsed + gap[Int(Job.display)] } else { until }
-  Quiet { until, next_display, trend }
 }
 
 spec fn Incubator.may_run(self, job: Job) -> Bool {

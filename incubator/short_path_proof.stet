@@ -1,6 +1,31 @@
-// Compares the incubator's short path with a full tick.
+// The terms and steps that compare the incubator's short path with a full tick.
 
 part of incubator
+
+// Why each tick that's left in the run is quiet.
+spec fn Quiet.is_sound(
+  self,
+  now: Int,
+  elapsed: Ticks,
+  supervisor: Supervisor,
+  temperature: Temperature,
+  is_heater_on: Bool,
+) -> Bool {
+  left = Int(@until) - Int(elapsed)
+  waiting = supervisor.waiting
+  furthest = temperature + left * @trend.change
+  is_thermostat_idle = not waiting.has(task_of(:thermostat))
+    and if is_heater_on { furthest < heat.rest_from } else { furthest >= heat.heat_below }
+  is_display_on = supervisor.active().has(task_of(:display))
+
+  supervisor.running.is_empty()
+    and (not waiting.is_empty() or @until <= window.opens)
+    and (left <= gap_to(:thermostat, now) or is_thermostat_idle)
+    and left <= gap_to(:turner, now)
+    and (left <= gap_to(:display, now) or not waiting.has(task_of(:display)))
+    and Int(@next_display)
+      == if is_display_on { elapsed + gap_to(:display, now) } else { Int(@until) }
+}
 
 // Whether they're the same in everything but their plans for a quiet run.
 internal spec fn Incubator.is_like(self, other: Incubator) -> Bool {

@@ -28,6 +28,8 @@ spec fn Incubator.is_in_time(self, job: Job) -> Bool {
   not @supervisor.waiting.has(task_of(job)) or @chip.elapsed + gap_to(job, @now) <= cycle
 }
 
+spec fn gap_to(job: Job, now: Int) -> Int { job.period - 1 - now % job.period }
+
 // A job that was due has checked in, and any other is awaited as before.
 spec fn Incubator.has_had_turn(self, job: Job, before: Incubator) -> Bool {
   @supervisor.waiting.has(task_of(job))
