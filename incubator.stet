@@ -1,4 +1,8 @@
 // A simulated incubator whose firmware runs under the supervisor, and can be made to hang.
+//
+// On each tick, the jobs that are due run, the supervisor is polled, and time passes: see
+// `full_tick`. In incubator/ are a short path for ticks with nothing to do, and the terms that the
+// claims here use.
 
 pub module
 
@@ -25,11 +29,14 @@ pub table Job | role: Role | period: Int {
   display     | :optional  | 5
 }
 
+const job_count = 3
+
 // Jobs only run at the start of a slot, and their schedule repeats in each cycle. Both are in
 // ticks.
 const slot = 5
 const cycle = 40
 
+expect Job.all.size == job_count
 expect Job.all.all(job => job.period % slot == 0 and cycle % job.period == 0)
 
 // While a fault lasts, its job hangs whenever it runs, and stays hung until a reset. A stall stops
@@ -40,7 +47,7 @@ pub type Fault = stall(Job) | freeze(Job)
 type Volatile {
   is_heater_on: Bool = false,
   is_frozen: Bool = false,
-  is_stalled: [Bool; 3] = [false; 3],
+  is_stalled: [Bool; job_count] = [false; job_count],
 }
 
 pub type Incubator {
@@ -56,16 +63,10 @@ pub type Incubator {
   turned_in_hour: Int = 0,
   quiet: Quiet = Quiet {},
 } where now >= 0
-  claim @chip.is_running and @chip.window == window
-  claim @supervisor.roster.essential.has(task_of(:thermostat))
-  claim @supervisor.roster.everyone == staff.roster.everyone
-  claim @supervisor.roster.essential == staff.roster.essential
-  claim @supervisor.roster.timed.is_empty() and @supervisor.paused.is_empty()
-  claim @supervisor.awaits_unheard()
-  claim @supervisor.policy == Policy {}
-  claim @supervisor.is_saved_in(@chip.memory) and @chip.cause == :power_on
+  claim @chip.is_running and @chip.window == window and @chip.cause == :power_on
+  claim watches_the_jobs(@supervisor) and @supervisor.is_saved_in(@chip.memory)
 
-  // A job that has hung is still running.
+  // A job that has hung is still at work.
   claim if @volatile.is_frozen { not @supervisor.running.is_empty() }
   claim every job: Job {
     if @volatile.is_stalled[Int(job)] { @supervisor.running.has(task_of(job)) }
@@ -76,17 +77,9 @@ pub type Incubator {
       and @quiet.is_sound(@now, @chip.elapsed, @supervisor, @temperature, @volatile.is_heater_on)
   }
 
-  // No hang cooks the eggs.
+  // No hang cooks the eggs, because the heater is never on for long without the thermostat looking.
   claim @temperature <= 37_800_000
-
-  // That's because the heater has been on for at most two windows since the thermostat last looked.
-  claim if @volatile.is_heater_on {
-    @temperature
-      <= heat.rest_from + heat.heater_gain * (
-        Int(@chip.elapsed)
-          + if @supervisor.waiting.has(task_of(:thermostat)) { Int(window.closes) } else { 0 }
-      )
-  }
+  claim if @volatile.is_heater_on { @temperature <= hottest_by(@chip.elapsed, @supervisor) }
 
 // Returns a new incubator at room temperature, which has just booted.
 pub fn Incubator.new() -> Incubator {
@@ -97,57 +90,11 @@ pub fn Incubator.new() -> Incubator {
   Incubator { chip, supervisor }
 }
 
-// The jobs are registered when the program is built, so their tasks are constants.
-data Staff { roster: Roster, tasks: [Task; 3] }
-
-const staff = register_all()
-
-fn task_of(job: Job) -> Task { staff.tasks[Int(job)] }
-
-fn register_all() -> Staff {
-  var roster = Roster()
-  tasks = [
-    register(edit roster, :thermostat),
-    register(edit roster, :turner),
-    register(edit roster, :display),
-  ]
-  Staff { roster, tasks }
-}
-
-fn register(edit roster: Roster, job: Job) -> Task {
-  roster.register(job.name, job.role) catch _ {
-    panic("the jobs are few, and have different names")
-  }
-}
-
-fn boot(edit chip: Chip) -> Supervisor {
-  claim result.is_saved_in(chip.memory) and chip.cause == :power_on
-  claim chip.is_running and chip.elapsed == 0 and chip.window == old chip.window
-  claim result.policy == Policy {}
-    and result.running.is_empty()
-    and result.waiting == result.active()
-  claim result.paused.is_empty() and result.awaits_unheard()
-  claim result.roster.everyone == staff.roster.everyone
-    and result.roster.essential == staff.roster.essential
-    and result.roster.timed.is_empty()
-  claim if record.decode(old chip.memory) is :intact(saved)
-      and not saved.history.is_counted
-      and old chip.cause == :too_late {
-    result.failures == min(saved.history.failures + 1, record.max_failures)
-      and result.strikes == min(saved.history.strikes + 1, 3)
-  }
-
-  chip.restart()
-  with Board = edit chip {
-    Supervisor.boot(staff.roster) catch _ { panic("the thermostat is essential") }
-  }
-}
-
 pub fn Incubator.is_heater_on(self) -> Bool { @volatile.is_heater_on }
 
 // Lets one tick pass. Returns true if the watchdog reset the machine, which has then booted again.
 pub inline fn Incubator.tick(edit self, fault: Fault? = none) -> Bool {
-  claim is_counted(old @supervisor, @supervisor, result)
+  claim counts_each_reset(old @supervisor, @supervisor, result)
 
   // Safe mode neither turns the eggs nor updates the display.
   claim if (old @supervisor).mode() == :safe {
@@ -165,15 +112,8 @@ pub inline fn Incubator.tick(edit self, fault: Fault? = none) -> Bool {
   false
 }
 
-// Each reset is counted once, and the third failure that hasn't been forgiven brings safe mode.
-spec fn is_counted(before: Supervisor, after: Supervisor, has_reset: Bool) -> Bool {
-  after.failures == min(before.failures + Int(has_reset), record.max_failures)
-    and (not has_reset or after.strikes == min(before.strikes + 1, 3))
-    and (not has_reset or (after.mode() == :safe) == (before.strikes >= 2))
-}
-
 fn Incubator.full_tick(edit self, fault: Fault?) -> Bool {
-  claim is_counted(old @supervisor, @supervisor, result)
+  claim counts_each_reset(old @supervisor, @supervisor, result)
   claim if (old @supervisor).mode() == :safe {
     @turns == old @turns and @displayed == old @displayed
   }
@@ -193,7 +133,7 @@ fn Incubator.full_tick(edit self, fault: Fault?) -> Bool {
   @poll()
   if @pass_time() { return true }
 
-  // A task that's still running has hung.
+  // A job that's still at work has hung.
   if fault is none and @supervisor.running.is_empty() { @quiet = @quiet_ahead() }
   false
 }
@@ -220,106 +160,17 @@ inline fn Incubator.run_jobs(edit self, fault: Fault?) {
   @run_if_due(:display, fault)
 }
 
-inline fn Incubator.poll(edit self) {
-  proved require @quiet.until == 0
-
-  claim @supervisor.failures == old @supervisor.failures
-  claim @chip.elapsed == 0
-    or (@chip.elapsed == old @chip.elapsed and @supervisor.strikes == old @supervisor.strikes)
-  claim if not (old @supervisor.waiting).is_empty() or old @chip.elapsed < window.opens {
-    identical(@supervisor, old @supervisor) and identical(@chip, old @chip)
-  }
-
-  claim @supervisor.running == old @supervisor.running
-  claim if (old @supervisor.waiting).is_empty()
-      and old @chip.elapsed >= window.opens
-      and not @volatile.is_frozen {
-    @chip.elapsed == 0
-  }
-
-  if not @volatile.is_frozen {
-    with Board = edit @chip { @supervisor.poll() }
-    prove @supervisor.is_saved_in(@chip.memory) by {
-      cases @supervisor.strikes == old @supervisor.strikes
-    }
-  }
-}
-
-// Returns true if the watchdog reset the machine, which has then booted again.
-inline fn Incubator.pass_time(edit self) -> Bool {
-  proved require @quiet.until == 0
-
-  claim result == (old @chip.elapsed == window.closes)
-  claim is_counted(old @supervisor, @supervisor, result)
-  claim @temperature == heat.after_tick(old @temperature, old @volatile.is_heater_on)
-  claim if result { @is_healthy() }
-  claim if not result {
-    identical(@supervisor, old @supervisor)
-      and @volatile == old @volatile
-      and @chip.memory == old @chip.memory
-      and @chip.elapsed == old @chip.elapsed + 1
-  }
-
-  @temperature = heat.after_tick(@temperature, @volatile.is_heater_on)
-  @chip.tick()
-  if @chip.is_running { return false }
-
-  @volatile = Volatile {}
-  @supervisor = boot(edit @chip)
-  true
-}
-
-spec fn Incubator.may_run(self, job: Job) -> Bool {
-  @now % job.period == 0
-    and not @volatile.is_frozen
-    and not @volatile.is_stalled[Int(job)]
-    and @supervisor.active().has(task_of(job))
-}
-
 inline fn Incubator.run_if_due(edit self, job: Job, fault: Fault?) {
   proved require @quiet.until == 0
 
-  claim @supervisor.failures == old @supervisor.failures
-    and @supervisor.strikes == old @supervisor.strikes
-  claim @chip.elapsed == old @chip.elapsed and @supervisor.active() == (old @supervisor).active()
-
-  // A job changes only its own part of the incubator, and only when it's due and allowed to run.
-  spec runs = (old self).may_run(job)
-  spec works = runs and fault != :freeze(job) and fault != :stall(job)
-
-  claim @volatile.is_heater_on
-    == if works and job == :thermostat {
-      heat.should_heat(@temperature, old @volatile.is_heater_on)
-    } else {
-      old @volatile.is_heater_on
-    }
-
-  claim @displayed == if works and job == :display { @temperature } else { old @displayed }
-  claim if not runs or job != :turner {
-    @turns == old @turns and @turned_in_hour == old @turned_in_hour
-  }
-
-  claim if fault is none {
-    @volatile.is_frozen == old @volatile.is_frozen
-      and @volatile.is_stalled == old @volatile.is_stalled
-  }
-
-  // One that doesn't hang checks in.
-  claim if (old @supervisor.running).is_empty() and (works or not runs) {
-    @supervisor.running.is_empty() and every other: Job {
-      @supervisor.waiting.has(task_of(other))
-        == ((old @supervisor.waiting).has(task_of(other)) and not (runs and other == job))
-    }
-  }
+  claim @has_kept_counts(old self)
+  claim @has_done_only(job, fault, old self)
+  claim @has_checked_in_unless_hung(job, fault, old self)
 
   // A second check-in in one round changes nothing.
-  spec is_repeat = fault is none
-    and (old @supervisor.running).is_empty()
-    and not (old @supervisor.waiting).has(task_of(job))
+  spec is_repeat = fault is none and (old self).has_checked_in(job)
 
-  claim if not runs or is_repeat {
-    identical(@supervisor, old @supervisor) and identical(@chip, old @chip)
-  }
+  claim if is_repeat or not (old self).may_run(job) { @has_same_supervision(old self) }
 
   if @now % job.period != 0 or @volatile.is_frozen or @volatile.is_stalled[Int(job)] { return }
   task = task_of(job)
@@ -354,4 +205,93 @@ inline fn Incubator.run_if_due(edit self, job: Job, fault: Fault?) {
   }
 
   prove if is_repeat { identical(@supervisor, old @supervisor) }
+}
+
+inline fn Incubator.poll(edit self) {
+  proved require @quiet.until == 0
+
+  claim @supervisor.failures == old @supervisor.failures
+  claim @chip.elapsed == 0
+    or (@chip.elapsed == old @chip.elapsed and @supervisor.strikes == old @supervisor.strikes)
+  claim if not (old @supervisor.waiting).is_empty() or old @chip.elapsed < window.opens {
+    @has_same_supervision(old self)
+  }
+
+  claim @supervisor.running == old @supervisor.running
+  claim if (old @supervisor.waiting).is_empty()
+      and old @chip.elapsed >= window.opens
+      and not @volatile.is_frozen {
+    @chip.elapsed == 0
+  }
+
+  if not @volatile.is_frozen {
+    with Board = edit @chip { @supervisor.poll() }
+    prove @supervisor.is_saved_in(@chip.memory) by {
+      cases @supervisor.strikes == old @supervisor.strikes
+    }
+  }
+}
+
+// Returns true if the watchdog reset the machine, which has then booted again.
+inline fn Incubator.pass_time(edit self) -> Bool {
+  proved require @quiet.until == 0
+
+  claim result == (old @chip.elapsed == window.closes)
+  claim counts_each_reset(old @supervisor, @supervisor, result)
+  claim @temperature == heat.after_tick(old @temperature, old @volatile.is_heater_on)
+  claim if result { @is_healthy() }
+  claim if not result {
+    identical(@supervisor, old @supervisor)
+      and @volatile == old @volatile
+      and @chip.memory == old @chip.memory
+      and @chip.elapsed == old @chip.elapsed + 1
+  }
+
+  @temperature = heat.after_tick(@temperature, @volatile.is_heater_on)
+  @chip.tick()
+  if @chip.is_running { return false }
+
+  @volatile = Volatile {}
+  @supervisor = boot(edit @chip)
+  true
+}
+
+fn boot(edit chip: Chip) -> Supervisor {
+  claim result.is_saved_in(chip.memory) and chip.cause == :power_on
+  claim chip.is_running and chip.elapsed == 0 and chip.window == old chip.window
+  claim watches_the_jobs(result) and result.running.is_empty() and result.waiting == result.active()
+  claim if record.decode(old chip.memory) is :intact(saved)
+      and not saved.history.is_counted
+      and old chip.cause == :too_late {
+    result.failures == min(saved.history.failures + 1, record.max_failures)
+      and result.strikes == min(saved.history.strikes + 1, strike_limit)
+  }
+
+  chip.restart()
+  with Board = edit chip {
+    Supervisor.boot(staff.roster) catch _ { panic("the thermostat is essential") }
+  }
+}
+
+// The jobs are registered when the program is built, so their tasks are constants.
+data Staff { roster: Roster, tasks: [Task; job_count] }
+
+const staff = register_all()
+
+fn task_of(job: Job) -> Task { staff.tasks[Int(job)] }
+
+fn register_all() -> Staff {
+  var roster = Roster()
+  tasks = [
+    register(edit roster, :thermostat),
+    register(edit roster, :turner),
+    register(edit roster, :display),
+  ]
+  Staff { roster, tasks }
+}
+
+fn register(edit roster: Roster, job: Job) -> Task {
+  roster.register(job.name, job.role) catch _ {
+    panic("the jobs are few, and have different names")
+  }
 }

@@ -16,8 +16,8 @@ type Quiet {
 // For each tick of the cycle, how many ticks lie between it and each job's next run.
 const gaps = all_gaps()
 
-fn all_gaps() -> [[u8; 3]; cycle] {
-  var all = [[u8(0); 3]; cycle]
+fn all_gaps() -> [[u8; job_count]; cycle] {
+  var all = [[u8(0); job_count]; cycle]
   for phase in 0..cycle {
     for job in Job.all {
       all[phase][Int(job)] = u8(job.period - 1 - phase % job.period)
