@@ -223,11 +223,11 @@ For any board:
 - A check-in's shortcut (see Speed) always gives the same checksum as working it out in full.
 - The supervisor's own code never panics, if it's given only tasks that were registered before the boot.
 
-On a simulated board whose timer starts afresh at a feed, for any window, and any calls with any time between them (proofs/late.stet):
+On a simulated board whose timer starts afresh at a feed, for any window, and any calls with any time between them (laws/silence.stet):
 - A task with a deadline that begins some work and never checks in brings a reset within `2 * work limit + closes + 2` ticks of true time, however it's paused, resumed or begun again.
 - One that isn't resting, and makes no check-in after the boot or after its last one, brings a reset within `2 * deadline + closes + 2` ticks of that, unless it's paused. For one that stays silent after a resume or the end of safe mode, that's only tested.
 
-On the simulated chip, for any window and any order of calls, with pauses and resumes among them (proved.stet and proofs/):
+On the simulated chip, for any window and any order of calls, with pauses and resumes among them (laws/):
 - If it's polled on every tick and the window closes after 0, tasks with no deadlines that keep to time never cause a reset, after a slow boot or at the end of safe mode too.
 - If a task with no deadline that should be running stops checking in and isn't paused, the machine resets within `2 * closes + 1` ticks. If it's at work, pausing and resuming don't put that off.
 - A task that's paused while it isn't at work starts none until it's resumed, in either mode. Meanwhile no feed waits for it, and the boot after a reset doesn't name it, unless the record is damaged.

@@ -1,5 +1,5 @@
 // A quicker way through the ticks on which the firmware has nothing to do. It's only for speed, and
-// proofs/hatch.stet proves that it changes nothing.
+// laws/hatch.stet proves that it changes nothing.
 
 part of incubator
 

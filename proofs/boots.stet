@@ -1,6 +1,35 @@
-// The laws about power cuts and watchdog resets in the middle of a boot.
+// Boots the simulated chip for the laws, and cuts boots short.
 
 part of proved
+
+fn boot(edit chip: Chip, roster: Roster, policy: Policy) -> Supervisor {
+  claim fails == roster.essential.is_empty()
+  claim if succeeds {
+    chip.is_running and chip.cause == :power_on and is_saved(result, chip)
+  }
+
+  claim if succeeds { result.paused.is_empty() and result.awaits_unheard() }
+  claim if succeeds {
+    identical(result.roster, roster)
+      and result.policy == policy
+      and reports(result, next_outcome(old chip, roster, policy))
+  }
+
+  chip.restart()
+  with Board = edit chip { Supervisor.boot(roster, policy) }
+}
+
+// What a boot would make of this chip. This is only a step in the proofs, and no law mentions it.
+spec fn next_outcome(chip: Chip, roster: Roster, policy: Policy) -> Outcome {
+  recovery.recover(record.decode(chip.memory), chip.cause, roster.everyone, policy)
+}
+
+spec fn reports(supervisor: Supervisor, outcome: Outcome) -> Bool {
+  supervisor.found_damage == outcome.found_damage
+    and supervisor.blame == outcome.blame
+    and supervisor.failures == outcome.history.failures
+    and supervisor.strikes == outcome.history.strikes
+}
 
 // A chip whose power is cut just before some write.
 type FailingChip { chip: Chip, writes_left: Size }
@@ -74,32 +103,9 @@ spec fn is_kept(before: Outcome, later: Outcome, has_finished: Bool) -> Bool {
     and later.found_damage == (before.found_damage and not has_finished)
 }
 
-// Whatever is in the memory, and however many boots are cut short at whichever writes, the next one
-// reports what the first would have. So a failure is counted once, its blame is kept, and a damaged
-// record stays condemned. The damage is reported until some boot has made all of its writes.
-pub fn cuts_change_no_boot(edit chip: Chip, roster: Roster, policy: Policy, cuts: [Size]) -> Bool {
-  require not roster.essential.is_empty()
-
-  claim succeeds and result
-
-  var spare = copy chip
-  uncut = boot(edit spare, roster, policy)
-  has_finished = try_boots(edit chip, roster, policy, cuts)
-  last = boot(edit chip, roster, policy)
-  last.blame == uncut.blame
-    and last.failures == uncut.failures
-    and last.strikes == uncut.strikes
-    and last.found_damage == (uncut.found_damage and not has_finished)
-}
-
 spec fn suspects_in(chip: Chip) -> Blame? {
   if record.decode(chip.memory) is :intact(saved) { saved.suspects } else { none }
 }
-
-// A boot that ends before its last write, by a watchdog reset or else by a power cut.
-pub data Stop { writes: Size, is_reset: Bool } where writes < record.boot_writes
-
-fn resets_in(stops: [Stop]) -> Int { stops.count(stop => stop.is_reset) }
 
 // The chip is left as it would be if the boot had hung after those writes.
 fn stop_boot(edit chip: Chip, roster: Roster, policy: Policy, stop: Stop) {
@@ -128,42 +134,4 @@ fn time_out(edit chip: Chip) {
 
   chip.restart()
   while chip.is_running { chip.tick() }
-}
-
-// However many of the boots after a failure are stopped, by the watchdog or by the power, the one
-// that finishes has that failure's blame. It has counted it, and no more resets than there were.
-pub fn resets_in_boots_lose_no_failure(
-  edit chip: Chip,
-  roster: Roster,
-  policy: Policy,
-  steps: [Step],
-  stops: [Stop],
-) -> Bool {
-  require not roster.essential.is_empty()
-
-  claim succeeds and result
-
-  var first = boot(edit chip, roster, policy)
-  run(edit first, edit chip, steps)
-  if chip.is_running { return true }
-
-  spec before = next_outcome(chip, roster, policy)
-  for at, stop in stops {
-    invariant suspects_in(chip) == before.blame
-    invariant loses_nothing(
-      before,
-      next_outcome(chip, roster, policy),
-      resets_in(stops[..at]),
-      policy,
-    )
-
-    stop_boot(edit chip, roster, policy, stop)
-  }
-
-  last = boot(edit chip, roster, policy)
-  extra = last.failures - min(first.failures + 1, record.max_failures)
-  last.blame == Blame { missing: first.waiting.union(first.running), running: first.running }
-    and 0 <= extra <= resets_in(stops)
-    and last.strikes >= min(first.strikes + 1, policy.strike_limit)
-    and not last.found_damage
 }

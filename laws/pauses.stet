@@ -31,7 +31,3 @@ pub fn paused_task_rests(
   second = boot(edit chip, roster, policy)
   not second.blame.missing.has(task) and second.paused.is_empty()
 }
-
-spec fn is_at_rest(supervisor: Supervisor, task: Task) -> Bool {
-  supervisor.paused.has(task) and not supervisor.running.has(task)
-}

@@ -1,69 +1,6 @@
-// The laws that a task which stays late brings a reset, however often the supervisor is polled.
-// They're about true time, on a board whose timer can't show part of a tick. Each returns how many
-// microseconds the machine lasted.
+// Follows a silent task on a board that keeps time in microseconds, for the laws about silence.
 
 part of proved
-
-// Firmware takes a step, and then any part of a tick passes, or none of it.
-pub data FineStep { step: Step, wait: Micros } where step != :tick
-
-// A task with a deadline that begins some work and never checks in brings a reset within twice its
-// work limit and one window, however it's paused, resumed or begun again.
-pub fn jammed_task_brings_reset(
-  edit supervisor: Supervisor,
-  edit board: FineChip,
-  jammed: Task,
-  steps: [FineStep],
-) -> Int {
-  require board.chip.is_running and supervisor.roster.timed.has(jammed)
-  require supervisor.active().has(jammed) and not supervisor.running.has(jammed)
-  require not steps.any(next => next.step == :check_in(jammed))
-
-  claim result < longest_run(supervisor.roster.limits[jammed.index].work, board.chip.window)
-
-  with Board = edit board { _ = supervisor.begin(jammed) }
-  run_silent(edit supervisor, edit board, steps, jammed, is_at_work: true)
-}
-
-// One that checks in, and then never again, brings a reset within twice its deadline and one
-// window, unless it's paused.
-pub fn dead_task_brings_reset(
-  edit supervisor: Supervisor,
-  edit board: FineChip,
-  dead: Task,
-  steps: [FineStep],
-) -> Int {
-  require board.chip.is_running and supervisor.roster.timed.has(dead)
-  require supervisor.active().has(dead)
-  require not steps.any(next => next.step == :check_in(dead) or next.step == :pause(dead))
-
-  claim result < longest_run(supervisor.roster.limits[dead.index].deadline, board.chip.window)
-
-  with Board = edit board { supervisor.check_in(dead) }
-  run_silent(edit supervisor, edit board, steps, dead, is_at_work: false)
-}
-
-// So does one that never checks in after the boot.
-pub fn unheard_task_brings_reset(
-  edit board: FineChip,
-  roster: Roster,
-  policy: Policy,
-  dead: Task,
-  steps: [FineStep],
-) -> Int {
-  require not roster.essential.is_empty(), board.chip.is_running and roster.timed.has(dead)
-  require not steps.any(next => next.step == :check_in(dead) or next.step == :pause(dead))
-
-  claim succeeds and result < longest_run(roster.limits[dead.index].deadline, board.chip.window)
-
-  var supervisor = with Board = edit board { Supervisor.boot(roster, policy) }
-  if not supervisor.active().has(dead) { return 0 }
-  run_silent(edit supervisor, edit board, steps, dead, is_at_work: false)
-}
-
-spec fn longest_run(limit: Int, window: Window) -> Int {
-  (2 * limit + window.closes + 2) * micros_per_tick
-}
 
 // Takes steps until they run out or the board resets. Returns the time up to the end of the last
 // step that the machine survived.
