@@ -13,31 +13,31 @@ pub fn poll_is_harmless(edit supervisor: Supervisor, edit chip: Chip) {
 // chip resets, then some task is still awaited, and any such task has been silent for longer than
 // the window. This follows any one task that has no deadline, and returns the length of its
 // silence. That includes the time that the boot took, but not the time for which it rested.
-pub fn run_polled(
+pub fn timely_tasks_cause_no_reset(
   edit supervisor: Supervisor,
   edit chip: Chip,
   steps: [Step],
-  watched: Task,
+  followed: Task,
 ) -> Int {
   require chip.is_running
 
-  spec is_untimed = not (old supervisor.roster.timed).has(watched)
+  spec is_untimed = not (old supervisor.roster.timed).has(followed)
 
   // A window that closes at 0 resets the chip at the first tick, however it's fed.
   spec is_hopeless = old chip.window.closes == 0
 
   claim if not chip.is_running and not is_hopeless { not supervisor.waiting.is_empty() }
-  claim if not chip.is_running and is_untimed and supervisor.waiting.has(watched) {
+  claim if not chip.is_running and is_untimed and supervisor.waiting.has(followed) {
     result > chip.window.closes
   }
 
   var silence = Int(chip.elapsed)
   for step in steps {
     invariant chip.is_running and silence >= 0
-    invariant if is_untimed and supervisor.waiting.has(watched) { silence >= chip.elapsed }
+    invariant if is_untimed and supervisor.waiting.has(followed) { silence >= chip.elapsed }
 
-    prove if supervisor.waiting.has(watched) { supervisor.on_duty().has(watched) }
-    if step == :check_in(watched) or not supervisor.on_duty().has(watched) { silence = 0 }
+    prove if supervisor.waiting.has(followed) { supervisor.on_duty().has(followed) }
+    if step == :check_in(followed) or not supervisor.on_duty().has(followed) { silence = 0 }
     if step == :tick {
       take_step(edit supervisor, edit chip, :poll)
       silence += 1

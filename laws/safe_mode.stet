@@ -17,7 +17,7 @@ pub fn healthy_running_forgives(
 
   var supervisor = boot(edit chip, roster, policy)
   (mode, strikes, failures) = (supervisor.mode(), supervisor.strikes, supervisor.failures)
-  fed = run_timed(edit supervisor, edit chip, steps)
+  fed = run_counting_fed_ticks(edit supervisor, edit chip, steps)
   stretch = Int(policy.healthy_stretch)
   if supervisor.failures != failures { return false }
   if fed < stretch {
@@ -44,7 +44,7 @@ pub fn one_failure_ends_probation(
 
   var supervisor = boot(edit chip, roster, policy)
   if supervisor.mode() != :safe { return true }
-  fed = run_timed(edit supervisor, edit chip, steps)
+  fed = run_counting_fed_ticks(edit supervisor, edit chip, steps)
   if chip.is_running or fed >= 2 * Int(policy.healthy_stretch) { return true }
 
   boot(edit chip, roster, policy).mode() == :safe

@@ -5,7 +5,12 @@ part of proved
 // No task's silence goes unnoticed, whatever the others do. Its last check-in may earn one more
 // feed, so if it has no deadline, the reset comes within two windows. Once it's at work, no pausing
 // or resuming puts that off.
-pub fn run_without(edit supervisor: Supervisor, edit chip: Chip, steps: [Step], silent: Task) {
+pub fn silent_task_brings_reset(
+  edit supervisor: Supervisor,
+  edit chip: Chip,
+  steps: [Step],
+  silent: Task,
+) {
   require supervisor.running.has(silent)
     or (supervisor.active().has(silent) and not steps.has(:pause(silent)))
   require not supervisor.roster.timed.has(silent), not steps.has(:check_in(silent))
@@ -68,8 +73,8 @@ pub fn dead_task_brings_reset(
   run_silent(edit supervisor, edit board, steps, dead, is_at_work: false)
 }
 
-// So does one that never checks in after the boot.
-pub fn unheard_task_brings_reset(
+// So does one that never checks in at all, counting from the boot.
+pub fn task_dead_from_boot_brings_reset(
   edit board: FineChip,
   roster: Roster,
   policy: Policy,

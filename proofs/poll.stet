@@ -61,7 +61,7 @@ spec fn is_polled(before: Supervisor, chip_before: Chip, after: Supervisor, chip
   has_fed = chip.elapsed == 0
     and before.waiting.is_empty()
     and after.waiting == after.on_duty().difference(after.roster.timed)
-    and has_counted(before, after, chip_before.elapsed)
+    and has_advanced_stretch(before, after, chip_before.elapsed)
   has_waited = chip.elapsed == chip_before.elapsed
     and (chip.elapsed < max(chip.window.opens, 1) or not after.waiting.is_empty())
     and after.waiting.difference(after.roster.timed)
@@ -72,7 +72,7 @@ spec fn is_polled(before: Supervisor, chip_before: Chip, after: Supervisor, chip
 }
 
 // Whether a feed has added these ticks to the healthy stretch, and ended it if it should.
-spec fn has_counted(before: Supervisor, after: Supervisor, ticks: Ticks) -> Bool {
+spec fn has_advanced_stretch(before: Supervisor, after: Supervisor, ticks: Ticks) -> Bool {
   total = Int(before.healthy_ticks) + Int(ticks)
   stretch = Int(before.policy.healthy_stretch)
   if before.strikes == 0 {

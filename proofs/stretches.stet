@@ -4,7 +4,7 @@ part of proved
 
 // Takes steps until they run out or the chip resets, starting from a boot. Returns how many ticks
 // had passed at the last feed, by its own count.
-fn run_timed(edit supervisor: Supervisor, edit chip: Chip, steps: [Step]) -> Int {
+fn run_counting_fed_ticks(edit supervisor: Supervisor, edit chip: Chip, steps: [Step]) -> Int {
   proved require chip.is_running and chip.elapsed == 0 and is_saved(supervisor, chip)
   proved require supervisor.healthy_ticks == 0 and supervisor.awaits_unheard()
 

@@ -11,7 +11,7 @@ fn run_silent(
   silent: Task,
   is_at_work: Bool,
 ) -> Int {
-  proved require board.chip.is_running and is_watched(supervisor, silent, is_at_work)
+  proved require board.chip.is_running and can_be_late(supervisor, silent, is_at_work)
   proved require not steps.any(next => may_excuse(next.step, silent, is_at_work))
 
   spec start = Int(old board.chip.elapsed)
@@ -25,9 +25,9 @@ fn run_silent(
   var micros = 0
   spec var ticks = 0
   for next in steps {
-    invariant board.chip.is_running and is_watched(supervisor, silent, is_at_work)
+    invariant board.chip.is_running and can_be_late(supervisor, silent, is_at_work)
     invariant micros <= ticks * micros_per_tick + board.part
-    invariant is_counted(
+    invariant bounds_true_ticks(
       ticks,
       board.chip.elapsed,
       due_of(supervisor, silent, is_at_work),
@@ -54,12 +54,12 @@ fn run_silent(
 }
 
 // Until the first feed, the timer shows all of the ticks. From then on, it has shown at least half.
-spec fn is_counted(ticks: Int, elapsed: Int, due: Int, start: Int, limit: Int) -> Bool {
+spec fn bounds_true_ticks(ticks: Int, elapsed: Int, due: Int, start: Int, limit: Int) -> Bool {
   (elapsed >= start and due <= start + limit and ticks <= elapsed - start)
     or ticks <= 2 * (limit - due) + 1 + elapsed
 }
 
-spec fn is_watched(supervisor: Supervisor, task: Task, is_at_work: Bool) -> Bool {
+spec fn can_be_late(supervisor: Supervisor, task: Task, is_at_work: Bool) -> Bool {
   supervisor.roster.timed.has(task)
     and if is_at_work { supervisor.running.has(task) } else { supervisor.active().has(task) }
 }
@@ -111,10 +111,10 @@ fn call_finely(
   silent: Task,
   is_at_work: Bool,
 ) {
-  proved require board.chip.is_running and is_watched(supervisor, silent, is_at_work)
+  proved require board.chip.is_running and can_be_late(supervisor, silent, is_at_work)
   proved require not may_excuse(step, silent, is_at_work)
 
-  claim board.chip.is_running and is_watched(supervisor, silent, is_at_work)
+  claim board.chip.is_running and can_be_late(supervisor, silent, is_at_work)
   claim board.chip.elapsed == old board.chip.elapsed and board.part == old board.part
   claim due_of(supervisor, silent, is_at_work) <= due_of(old supervisor, silent, is_at_work)
 
