@@ -15,6 +15,7 @@ import ./chip { Chip }
 import ./heat { Temperature, Trend }
 import ./record
 import ./roster { Role, Roster, Task }
+import ./seal { seal }
 import ./watchdog { Policy, Supervisor }
 
 pub const second = 20
@@ -224,12 +225,24 @@ inline fn Incubator.poll(edit self) {
     @chip.elapsed == 0
   }
 
-  if not @volatile.is_frozen {
-    with Board = edit @chip { @supervisor.poll() }
-    prove @supervisor.is_saved_in(@chip.memory) by {
-      cases @supervisor.strikes == old @supervisor.strikes
-    }
+  if @volatile.is_frozen { return }
+  prove @chip.memory[0] == @supervisor.sealed_suspects
+  with Board = edit @chip { @supervisor.poll() }
+
+  // The record is still up to date, word by word. A poll stores the suspects whenever they change,
+  // and the history whenever it forgives. It never touches the blame.
+  spec history = @supervisor.saved_record().history
+  prove @chip.memory[0] == @supervisor.sealed_suspects
+  prove @chip.memory[1] == old @chip.memory[1]
+  prove if @supervisor.strikes == old @supervisor.strikes {
+    @chip.memory[2] == old @chip.memory[2] and history == (old @supervisor).saved_record().history
   }
+
+  prove if @supervisor.strikes != old @supervisor.strikes {
+    @chip.memory[2] == seal(2, history.pack())
+  }
+
+  prove @chip.memory[2] == seal(2, history.pack())
 }
 
 // Returns true if the watchdog reset the machine, which has then booted again.

@@ -74,6 +74,8 @@ pub const boot_writes = 5
 // Writes over a good record. Until the cause is cleared, the old suspects stay in place, and the
 // next boot would blame them again without counting them again.
 pub fn update(sealed_suspects: u64, blame: Blame, history: History, cause: ResetCause) {
+  proved require history.failures > 0 or cause == :power_on
+
   save_history(History { ..history, is_counted: cause != :power_on })
   save_blame(blame)
   Board.clear_reset_cause()

@@ -200,6 +200,7 @@ pub inline fn Supervisor.begin(edit self, task: Task) -> Bool uses Board {
     }
   }
 
+  proof task_on_duty_may_be_at_work(self, task)
   proof flips_are_right(@waiting, @running, task)
 
   // Most often the task isn't a suspect. If it is, it's taken out of the word before it's put in.

@@ -69,6 +69,9 @@ inline fn Incubator.quiet_ahead(self) -> Quiet {
 inline fn Incubator.quiet_tick(edit self) {
   proved require @chip.elapsed < @quiet.until
 
+  proof gap_counts_down(:thermostat, @now)
+  proof gap_counts_down(:turner, @now)
+  proof gap_counts_down(:display, @now)
   @now += 1
   if @chip.elapsed == @quiet.next_display {
     @displayed = @temperature

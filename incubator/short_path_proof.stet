@@ -27,6 +27,13 @@ spec fn Quiet.is_sound(
       == if is_display_on { elapsed + gap_to(:display, now) } else { Int(@until) }
 }
 
+proof fn gap_counts_down(job: Job, now: Int) {
+  require now >= 0
+
+  claim gap_to(job, now + 1)
+    == if gap_to(job, now) == 0 { job.period - 1 } else { gap_to(job, now) - 1 }
+}
+
 // Whether they're the same in everything but their plans for a quiet run.
 internal spec fn Incubator.is_like(self, other: Incubator) -> Bool {
   identical(@chip, other.chip)

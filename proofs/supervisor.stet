@@ -29,6 +29,17 @@ internal proof fn resting_task_is_not_awaited(supervisor: Supervisor, task: Task
   claim not supervisor.waiting.has(task)
 }
 
+// Adding it to `running` keeps the supervisor's claims about that set.
+proof fn task_on_duty_may_be_at_work(supervisor: Supervisor, task: Task) {
+  require supervisor.on_duty().has(task)
+
+  spec running = supervisor.running.bits | task.bit()
+  spec tasks = tasks_in(supervisor.mode(), supervisor.roster)
+
+  claim supervisor.waiting.bits & ~(supervisor.active().bits | running) == 0
+  claim (running | supervisor.unheard.bits) & ~tasks.bits == 0
+}
+
 // Flipping a task's bits gives the word that sealing the new sets would.
 proof fn flips_are_right(waiting: TaskSet, running: TaskSet, task: Task) {
   spec word = seal_suspects_of(waiting, running)
