@@ -15,7 +15,6 @@ import ./chip { Chip }
 import ./heat { Temperature, Trend }
 import ./record
 import ./roster { Role, Roster, Task }
-import ./seal { seal }
 import ./watchdog { Policy, Supervisor }
 
 pub const second = 20
@@ -226,23 +225,13 @@ inline fn Incubator.poll(edit self) {
   }
 
   if @volatile.is_frozen { return }
-  prove @chip.memory[0] == @supervisor.sealed_suspects
   with Board = edit @chip { @supervisor.poll() }
 
-  // The record is still up to date, word by word. A poll stores the suspects whenever they change,
-  // and the history whenever it forgives. It never touches the blame.
-  spec history = @supervisor.saved_record().history
-  prove @chip.memory[0] == @supervisor.sealed_suspects
-  prove @chip.memory[1] == old @chip.memory[1]
-  prove if @supervisor.strikes == old @supervisor.strikes {
-    @chip.memory[2] == old @chip.memory[2] and history == (old @supervisor).saved_record().history
+  // The record is still up to date, since a poll stores the suspects whenever they change, and the
+  // history whenever it forgives. It never touches the blame.
+  prove @supervisor.is_saved_in(@chip.memory) by {
+    watchdog.poll_keeps_record(old @supervisor, old @chip.memory, @supervisor, @chip.memory)
   }
-
-  prove if @supervisor.strikes != old @supervisor.strikes {
-    @chip.memory[2] == seal(2, history.pack())
-  }
-
-  prove @chip.memory[2] == seal(2, history.pack())
 }
 
 // Returns true if the watchdog reset the machine, which has then booted again.

@@ -19,6 +19,7 @@ import ./deadlines { Deadlines }
 import ./record { History, Record }
 import ./recovery
 import ./roster { Roster, Task, TaskSet }
+import ./seal { seal }
 
 pub type FailureCount = record.FailureCount
 pub type Strikes = record.Strikes
@@ -296,6 +297,7 @@ pub fn Supervisor.pause(edit self, task: Task) -> Bool uses Board {
   @set_waiting(waiting)
   @deadlines.pause(task)
 
+  proof optional_task_may_be_paused(self, task)
   mode = @mode()
   @paused.add(task)
   @cache = Cache(@roster, mode, @paused, @unheard)
@@ -386,7 +388,9 @@ pub inline fn Supervisor.poll(edit self) uses Board {
     @deadlines.feed(@roster, timed(@on_duty(), @roster), elapsed)
   }
 
+  prove @unheard.intersection(@on_duty()) == (old @unheard).intersection((old self).on_duty())
   if @strikes > 0 { @count_healthy(elapsed) }
+  prove @strikes == old @strikes or (old @unheard).intersection((old self).on_duty()).bits == 0
   @waiting = untimed(@on_duty(), @roster)
   @sealed_suspects = if @running.is_empty() {
     @cache.sealed_new_round
@@ -420,6 +424,7 @@ inline fn Supervisor.set_waiting(edit self, waiting: TaskSet) {
 inline fn Supervisor.count_healthy(edit self, ticks: Ticks) {
   claim (old self).active().bits & ~@active().bits == 0
   claim (old @unheard).bits & ~@unheard.bits == 0
+  claim @strikes == old @strikes or (old @unheard).intersection((old self).on_duty()).bits == 0
 
   total = Int(@healthy_ticks) + Int(ticks)
   if total < @policy.healthy_stretch or not @unheard.intersection(@on_duty()).is_empty() {
