@@ -177,7 +177,7 @@ inline fn Incubator.run_if_due(edit self, job: Job, fault: Fault?) {
   prove @supervisor.roster.everyone.has(task) and not @supervisor.roster.timed.has(task)
   may_run = with Board = edit @chip { @supervisor.begin(task) }
   if not may_run { return }
-  prove @supervisor.waiting.has(task) or @supervisor.cache.routine.has(task)
+  prove @supervisor.waiting.has(task) or @supervisor.routine.has(task)
 
   if fault == :freeze(job) {
     @volatile.is_frozen = true

@@ -57,7 +57,13 @@ pub unique type Supervisor {
   // The record's word of suspects, as it was last stored. A hang may stop the supervisor too, so
   // every call stores it, and doesn't wait until the deadline to note who's missing.
   internal readonly sealed_suspects: u64,
-  internal readonly cache: Cache,
+  // The last three are only kept for speed, and come from `cached`. The first is `active()`.
+  cached_active: TaskSet,
+  // The active tasks that have no deadline, and aren't unheard. One test of this keeps them clear
+  // of every rarer case.
+  internal readonly routine: TaskSet,
+  // The sealed suspects at the start of a round in which no task is at work.
+  sealed_new_round: u64,
 }
   claim not @roster.essential.is_empty()
   // An essential task is never paused.
@@ -70,29 +76,8 @@ pub unique type Supervisor {
   claim (@running.bits | @unheard.bits) & ~tasks_in(@mode(), @roster).bits == 0
 
   // What's kept for speed is never out of date.
-  claim @cache == Cache(@roster, @mode(), @paused, @unheard)
+  claim (@cached_active, @routine, @sealed_new_round) == cached(@roster, @mode(), @paused, @unheard)
   claim @sealed_suspects == seal_suspects_of(@waiting, @running)
-
-// What follows from the mode and from who's paused or unheard. Those seldom change, so this is kept
-// for the calls that come on every tick.
-internal data Cache {
-  active: TaskSet,
-  // The active tasks that have no deadline, and aren't unheard. One test of this keeps them clear
-  // of every rarer case.
-  routine: TaskSet,
-  // The sealed suspects at the start of a round in which no task is at work.
-  sealed_new_round: u64,
-}
-
-inline fn Cache.new(roster: Roster, mode: Mode, paused: TaskSet, unheard: TaskSet) -> Cache {
-  active = tasks_in(mode, roster).difference(paused)
-  awaited = untimed(active, roster)
-  Cache {
-    active,
-    routine: awaited.difference(unheard),
-    sealed_new_round: seal_suspects_of(awaited, TaskSet {}),
-  }
-}
 
 // With no essential task, safe mode would feed the timer while nothing held the temperature.
 pub data NoEssentialTask {}
@@ -121,9 +106,8 @@ pub fn Supervisor.boot(take roster: Roster, policy: Policy = Policy {}) -> Super
   outcome = recovery.recover(found, cause, roster.everyone, policy)
   mode = recovery.mode_after(outcome.history.strikes, policy)
   unheard = tasks_in(mode, roster)
-  cache = Cache(roster, mode, TaskSet {}, unheard)
-  waiting = untimed(cache.active, roster)
-  sealed_suspects = cache.sealed_new_round
+  (active, routine, sealed_suspects) = cached(roster, mode, TaskSet {}, unheard)
+  waiting = untimed(active, roster)
   deadlines = Deadlines(roster)
   supervisor = Supervisor {
     roster,
@@ -137,7 +121,9 @@ pub fn Supervisor.boot(take roster: Roster, policy: Policy = Policy {}) -> Super
     waiting,
     deadlines,
     sealed_suspects,
-    cache,
+    cached_active: active,
+    routine,
+    sealed_new_round: sealed_suspects,
   }
 
   if outcome.mark is some(mark) {
@@ -156,7 +142,7 @@ pub fn Supervisor.mode(self) -> Mode {
 }
 
 // The tasks that may begin new work: those that the current mode allows, and that aren't paused.
-pub fn Supervisor.active(self) -> TaskSet { @cache.active }
+pub fn Supervisor.active(self) -> TaskSet { @cached_active }
 
 // The tasks that have to check in. One that was paused while at work may yet hang, so it rests only
 // once it has finished.
@@ -170,7 +156,7 @@ internal fn Supervisor.on_duty(self) -> TaskSet { @active().union(@running) }
 // same piece of work, and it gets no more time for it.
 pub inline fn Supervisor.begin(edit self, task: Task) -> Bool uses Board {
   // The first test implies the second. It's there to be shared with the one below.
-  require @cache.routine.has(task) or @roster.everyone.has(task)
+  require @routine.has(task) or @roster.everyone.has(task)
 
   claim Board.feed never called
   claim @waiting == old @waiting
@@ -192,8 +178,8 @@ pub inline fn Supervisor.begin(edit self, task: Task) -> Bool uses Board {
   // A task that's turned away owes no check-in, so it can stop without causing a reset.
   claim result or not (@running.has(task) or @waiting.has(task))
 
-  prove if @cache.routine.has(task) { @active().has(task) and not @roster.timed.has(task) }
-  if not @cache.routine.has(task) {
+  prove if @routine.has(task) { @active().has(task) and not @roster.timed.has(task) }
+  if not @routine.has(task) {
     hint.cold_path()
     if not @on_duty().has(task) { return false }
     if @roster.timed.has(task) {
@@ -216,7 +202,7 @@ pub inline fn Supervisor.begin(edit self, task: Task) -> Bool uses Board {
 }
 
 pub inline fn Supervisor.check_in(edit self, task: Task) uses Board {
-  require @cache.routine.has(task) or @roster.everyone.has(task)
+  require @routine.has(task) or @roster.everyone.has(task)
 
   claim Board.feed never called
   claim every other: Task {
@@ -228,16 +214,14 @@ pub inline fn Supervisor.check_in(edit self, task: Task) uses Board {
   }
 
   claim if (old self).awaits_unheard() { @awaits_unheard() }
-  claim if (old @cache.routine).has(task) {
-    @unheard == old @unheard
-      and @cache.routine == old @cache.routine
-      and identical(@deadlines, old @deadlines)
+  claim if (old @routine).has(task) {
+    @unheard == old @unheard and @routine == old @routine and identical(@deadlines, old @deadlines)
   }
 
   // In normal mode, no task checks in that the supervisor wouldn't miss, unless it's paused.
   claim @active().has(task) or @mode() == :safe or @paused.has(task)
 
-  if not @cache.routine.has(task) {
+  if not @routine.has(task) {
     hint.cold_path()
     if @roster.timed.has(task) { @deadlines.restart(@roster, task, Board.elapsed_ticks()) }
 
@@ -245,7 +229,7 @@ pub inline fn Supervisor.check_in(edit self, task: Task) uses Board {
     if @unheard.has(task) and @on_duty().has(task) {
       hint.cold_path()
       @unheard.remove(task)
-      @cache.routine = untimed(@cache.active, @roster).difference(@unheard)
+      @routine = untimed(@cached_active, @roster).difference(@unheard)
     }
   }
 
@@ -300,7 +284,7 @@ pub fn Supervisor.pause(edit self, task: Task) -> Bool uses Board {
   proof optional_task_may_be_paused(self, task)
   mode = @mode()
   @paused.add(task)
-  @cache = Cache(@roster, mode, @paused, @unheard)
+  (@cached_active, @routine, @sealed_new_round) = cached(@roster, mode, @paused, @unheard)
   true
 }
 
@@ -320,7 +304,7 @@ pub fn Supervisor.resume(edit self, task: Task) uses Board {
   if not @paused.has(task) { return }
   mode = @mode()
   @paused.remove(task)
-  @cache = Cache(@roster, mode, @paused, @unheard)
+  (@cached_active, @routine, @sealed_new_round) = cached(@roster, mode, @paused, @unheard)
 
   // Work that's under way gets no more time, or pausing and resuming could hide a hang for ever.
   if not @running.has(task) { @deadlines.restart(@roster, task, Board.elapsed_ticks()) }
@@ -393,7 +377,7 @@ pub inline fn Supervisor.poll(edit self) uses Board {
   prove @strikes == old @strikes or (old @unheard).intersection((old self).on_duty()).bits == 0
   @waiting = untimed(@on_duty(), @roster)
   @sealed_suspects = if @running.is_empty() {
-    @cache.sealed_new_round
+    @sealed_new_round
   } else {
     hint.cold_path()
     seal_suspects_of(@waiting, @running)
@@ -435,8 +419,21 @@ inline fn Supervisor.count_healthy(edit self, ticks: Ticks) {
   @healthy_ticks = 0
   @strikes = recovery.forgive(@strikes, @policy)
   @unheard = @roster.everyone
-  @cache = Cache(@roster, :normal, @paused, @unheard)
+  mode = recovery.mode_after(@strikes, @policy)
+  (@cached_active, @routine, @sealed_new_round) = cached(@roster, mode, @paused, @unheard)
   record.save_history(History { failures: @failures, strikes: @strikes })
+}
+
+// The supervisor's cached fields, which follow from the mode and from who's paused or unheard.
+inline fn cached(
+  roster: Roster,
+  mode: Mode,
+  paused: TaskSet,
+  unheard: TaskSet,
+) -> (TaskSet, TaskSet, u64) {
+  active = tasks_in(mode, roster).difference(paused)
+  awaited = untimed(active, roster)
+  (active, awaited.difference(unheard), seal_suspects_of(awaited, TaskSet {}))
 }
 
 // The tasks that a mode allows, paused or not.
