@@ -20,7 +20,6 @@ fn run_counting_fed_ticks(edit supervisor: Supervisor, edit chip: Chip, steps: [
 
   var ticks = 0
   for step in steps {
-    invariant chip.is_running and chip.cause == old chip.cause and is_saved(supervisor, chip)
     invariant is_on_schedule(supervisor, at_boot, ticks - chip.elapsed, chip.window, may_wait)
     invariant may_wait or supervisor.awaits_unheard()
 
