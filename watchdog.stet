@@ -76,7 +76,9 @@ pub unique type Supervisor {
   claim (@running.bits | @unheard.bits) & ~tasks_in(@mode(), @roster).bits == 0
 
   // What's kept for speed is never out of date.
-  claim (@cached_active, @routine, @sealed_new_round) == cached(@roster, @mode(), @paused, @unheard)
+  claim @cached_active == tasks_in(@mode(), @roster).difference(@paused)
+  claim @routine == untimed(@cached_active, @roster).difference(@unheard)
+  claim @sealed_new_round == seal_suspects_of(untimed(@cached_active, @roster), TaskSet {})
   claim @sealed_suspects == seal_suspects_of(@waiting, @running)
 
 // With no essential task, safe mode would feed the timer while nothing held the temperature.

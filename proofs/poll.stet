@@ -20,10 +20,29 @@ fn poll(edit supervisor: Supervisor, edit chip: Chip) {
     supervisor.strikes == old supervisor.strikes
   }
 
+  // Only a task with a deadline can be found late.
+  spec timed = supervisor.roster.timed
+  spec late = supervisor.deadlines.late(supervisor.on_duty().intersection(timed), chip.elapsed)
+  prove supervisor.waiting.union(late).difference(timed) == supervisor.waiting.difference(timed)
+
+  spec was_saved = chip.is_running and is_saved(supervisor, chip)
+  prove if was_saved { chip.memory[0] == supervisor.sealed_suspects }
   with Board = edit chip { supervisor.poll() }
 
-  // A poll never touches the record's blame.
+  // The record is taken a word at a time: the blame, the suspects and the history.
   prove chip.memory[1] == old chip.memory[1]
+  prove if was_saved { chip.memory[0] == supervisor.sealed_suspects }
+  prove if supervisor.strikes == old supervisor.strikes { chip.memory[2] == old chip.memory[2] }
+  spec history = supervisor.saved_record().history
+  prove if supervisor.strikes != old supervisor.strikes and was_saved {
+    chip.memory[2] == seal(2, history.pack())
+  }
+
+  prove if supervisor.strikes == old supervisor.strikes {
+    history == (old supervisor).saved_record().history
+  }
+
+  prove if was_saved { chip.memory[2] == seal(2, history.pack()) }
 
   proof subset_has((old supervisor).active(), supervisor.active())
   proof subset_has(old supervisor.unheard, supervisor.unheard)
